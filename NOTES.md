@@ -1,0 +1,26 @@
+# Notes
+
+## Open questions
+SPEC.md is a brief, so these were decided without the owner.
+
+- **Is the declared maximum per month?** Taken as units a month, with one round a month. After two
+  unread months, a reading may show up to three months' worth.
+- **What if the estimates came to more than the dials show?** The month of the real reading gets a
+  negative use, as a credit. Earlier months are left as they were billed.
+- **What about a higher reading that's over the maximum?** It's treated as a slip until the reader
+  marks it `confirmed`. That mark never lets a rollover past the maximum.
+- **Must every rollover that fits be accepted?** SPEC.md says "only when". After a long gap, the
+  maximum covers most of the dial, and a slightly low number would pass as a whole turn. So a
+  rollover of more than half the dial also has to be `confirmed`.
+- **Whose walking order?** That of the register's rows, since a missed house has no place in a round.
+
+## Rules that must always hold
+1. Once my meter is really read, my use since the last real reading totals exactly what the dials
+   show, whatever was estimated between, and even if the meter was replaced.
+2. A lower number counts as a rollover only if the use that it implies fits my declared maximum.
+3. A doubtful number is never billed, and never becomes the reading that later ones start from.
+4. My new meter is never compared with my old one.
+5. Every household gets one figure a month, and every one without a real reading is on the list to
+   visit again, in walking order.
+6. A number means the same in Devanagari digits, Western digits or a mix.
+7. No typed line is dropped in silence, or put in a ward whose heading it wasn't under.
