@@ -1,0 +1,126 @@
+// One household's account, which turns each month's visit into that month's use.
+import ./dial { Doubt, Meter, Movement, Sighting }
+
+// Units a month. No dial counts higher.
+pub type Maximum = Int where 0 <= it <= 999_999_999
+
+// What a round says about one house.
+pub type Visit =
+  | seen(sighting: Sighting, is_confirmed: Bool)
+  | locked
+  | missed
+  | garbled
+  | conflicting
+  | garbled_replacement  // The meter was replaced, but its numbers can't be made out.
+
+// Why a month has no real reading.
+pub type Reason = locked | missed | garbled | conflicting | unsettled_replacement | doubted(Doubt)
+
+pub type Basis = real(Movement) | estimated(Reason)
+
+// A month's use. It's negative if earlier estimates came to more than the dials now show.
+pub data Use { units: Int, basis: Basis }
+
+pub type Account {
+  pub readonly maximum: Maximum,
+  pub readonly meter: Meter,                // as of the last real reading
+  pub readonly estimates: List<Size> = [],  // one for each month since then
+  pub readonly monthly_average: Size = 0,   // between the last two real readings
+  pub readonly metered: Int = 0,            // all that the dials have shown
+  pub readonly total: Int = 0,              // the sum of every month's use
+
+  // A replacement was reported and not believed, so `meter` may no longer be the one on the wall.
+  pub readonly awaits_replacement: Bool = false,
+}
+  claim @total == @metered + @estimates.sum()
+
+pub fn Account.new(meter: Meter, maximum: Maximum) -> Account { Account { meter, maximum } }
+
+// The most that the household may have used from its last real reading to the end of this month.
+pub fn Account.allowance(self) -> Int { @maximum * (@estimates.size + 1) }
+
+// This is zero until there's a real reading to go by.
+pub fn Account.estimate(self) -> Size { min(@monthly_average, @maximum) }
+
+fn reports_replacement(visit: Visit) -> Bool {
+  visit is :seen(:replacement(_), _) | :garbled_replacement
+}
+
+fn Account.assess(self, visit: Visit) -> Basis {
+  match visit {
+    :seen(:reading(_), _) if @awaits_replacement => :estimated(:unsettled_replacement)
+    :seen(sighting, is_confirmed) => match dial.judge(
+      @meter,
+      sighting,
+      @allowance(),
+      is_confirmed,
+    ) {
+      :believed(moved) => :real(moved)
+      :doubted(doubt) => :estimated(:doubted(doubt))
+    }
+    :locked => :estimated(:locked)
+    :missed => :estimated(:missed)
+    :garbled => :estimated(:garbled)
+    :conflicting => :estimated(:conflicting)
+    :garbled_replacement => :estimated(:unsettled_replacement)
+  }
+}
+
+// Call this once for each month, in order.
+pub fn Account.close_month(edit self, visit: Visit) -> Use {
+  spec before = old self
+  spec allowed = before.maximum * (before.estimates.size + 1)
+
+  claim @total == before.total + result.units and @maximum == before.maximum
+
+  // Exactly the credible sightings are real, apart from a plain reading of an unknown meter.
+  claim (result.basis is :real(_))
+    == (visit is :seen(sighting, is_confirmed)
+      and dial.is_credible(before.meter, sighting, allowed, is_confirmed)
+      and not (before.awaits_replacement and sighting is :reading(_)))
+
+  // With the estimates since the last real reading, a real one totals what the dials show.
+  claim if result.basis is :real(_) and visit is :seen(sighting, _) {
+    before.estimates.sum() + result.units == dial.dials_show(before.meter, sighting)
+      and dial.is_as_seen(@meter, before.meter, sighting)
+      and @estimates.is_empty()
+  }
+
+  // A rollover fits the maximum for the months that it covers.
+  claim if result.basis is :real(_) and visit is :seen(sighting, _) {
+    if dial.goes_lower(before.meter, sighting) { before.estimates.sum() + result.units <= allowed }
+  }
+
+  // Anything else is remembered as an estimate, which owes nothing to the number that was typed.
+  claim if result.basis is :estimated(_) {
+    @meter == before.meter
+      and result.units == min(before.monthly_average, before.maximum)
+      and @estimates == before.estimates + [result.units]
+  }
+
+  // Only a believed replacement settles one that was reported.
+  claim @awaits_replacement
+    == (result.basis is :estimated(_)
+      and (before.awaits_replacement or visit is :seen(:replacement(_), _) | :garbled_replacement))
+
+  basis = @assess(visit)
+  match basis {
+    :real(moved) => {
+      units = moved.units - @estimates.sum()
+      @monthly_average = moved.units / (@estimates.size + 1)
+      @meter = moved.meter
+      @estimates.clear()
+      @metered += moved.units
+      @total += units
+      @awaits_replacement = false
+      Use { units, basis }
+    }
+    :estimated(_) => {
+      units = @estimate()
+      @estimates.push(units)
+      @total += units
+      if reports_replacement(visit) { @awaits_replacement = true }
+      Use { units, basis }
+    }
+  }
+}
