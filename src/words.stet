@@ -1,0 +1,85 @@
+// Splits a hand-typed line into numbers and words, in Nepali or English.
+import unicode
+
+pub type Keyword = month | ward | locked | replaced | confirmed | digits
+
+pub type Token = number(Size) | keyword(Keyword) | word(Text)
+
+table keyword(word: Str) -> Keyword? {
+  "month" or "round" or "mahina" or "महिना" => :month
+  "ward" or "wada" or "वडा" or "वार्ड"       => :ward
+  "locked" or "closed" or "tala" or "banda" or "ताला" or "ताल्चा" or "बन्द" => :locked
+  "replaced" or "changed" or "new" or "feriyo" or "फेरियो" or "फेरेको" or "नयाँ" => :replaced
+  "confirmed" or "pakka" or "पक्का"          => :confirmed
+  "digits" or "अंक" or "अङ्क"                 => :digits
+  else                                      => none
+}
+
+// These add nothing to a line, as in "ward no. 3".
+fn is_filler(word: Str) -> Bool {
+  word is "no" | "house" | "meter" | "नं" | "नम्बर" | "घर" | "मिटर"
+}
+
+fn digit_value(c: Char) -> Int? {
+  claim if result is some(value) { 0 <= value <= 9 }
+  claim if c is '0'..='9' { result == Int(c) - 0x30 }
+  claim if c is '०'..='९' { result == Int(c) - 0x966 }
+  claim (result is not none) == (c is '0'..='9' | '०'..='९')
+
+  match c {
+    '0'..='9' => Int(c) - Int('0')
+    '०'..='९' => Int(c) - Int('०')
+    else => none
+  }
+}
+
+type Kind = digit | separator | letter
+
+// A point between two digits doesn't separate them, or 4521.6 would pass for two numbers.
+fn kind_at(chars: [Char], at: Size) -> Kind {
+  c = chars[at]
+  is_decimal_point = c == '.'
+    and [at - 1, at + 1].all(beside => chars.get(beside) is some(d) and digit_value(d) is not none)
+  if digit_value(c) is not none or is_decimal_point { return :digit }
+  if c.is_space() or c is ',' | '.' | ':' | ';' | '=' | '-' | '–' | '/' | '(' | ')' | '।' {
+    return :separator
+  }
+
+  :letter
+}
+
+// Returns none for a decimal, or a number that's too large to hold.
+fn whole_number(chars: [Char]) -> Size? {
+  var value: Size = 0
+  for c in chars { value = try Size.of(value * 10 + try digit_value(c)) }
+  value
+}
+
+fn token(chars: [Char]) -> Token? {
+  if whole_number(chars) is some(value) { return :number(value) }
+  var typed = ""
+  for c in chars { typed.push_char(c) }
+  word = unicode.name_key(typed)
+  if is_filler(word) { return none }
+  if keyword(word) is some(known) { :keyword(known) } else { :word(word) }
+}
+
+// Leaves out a comment after #, and the invisible marks that phone keyboards add.
+pub fn tokens(line: Str) -> List<Token> {
+  chars = line.cut('#').0.char_list().filter(c => not unicode.is_default_ignorable(c))
+  var found = List<Token>(), start: Size = 0
+  for at in 0..chars.size {
+    kind = kind_at(chars, at)
+    if at + 1 < chars.size and kind_at(chars, at + 1) == kind { continue }
+    if kind is not :separator and token(chars[start..at + 1]) is some(next) { found.push(next) }
+    start = at + 1
+  }
+
+  found
+}
+
+// Reads text that's just one number.
+pub fn number(text: Str) -> Size? {
+  chars = unicode.trim(text).char_list()
+  if chars.is_empty() { none } else { whole_number(chars) }
+}
