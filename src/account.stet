@@ -42,7 +42,7 @@ pub fn Account.allowance(self) -> Int { @maximum * (@estimates.size + 1) }
 // This is zero until there's a real reading to go by.
 pub fn Account.estimate(self) -> Size { min(@monthly_average, @maximum) }
 
-fn reports_replacement(visit: Visit) -> Bool {
+pub fn reports_replacement(visit: Visit) -> Bool {
   visit is :seen(:replacement(_), _) | :garbled_replacement
 }
 

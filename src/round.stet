@@ -1,0 +1,155 @@
+// Reads one month's round, as it was typed on the phone.
+import unicode
+import ./account { Visit }
+import ./dial { Digits, Replacement }
+import ./month { Month }
+import ./register { Address, Invalid }
+import ./words { Token }
+
+pub data Line { number: Size, text: Text }
+
+// A line about one house.
+pub data Entry { line: Line, visit: Visit }
+
+// A line that can't be tied to a household.
+pub data Stray { line: Line, problem: Problem }
+
+pub table Problem | message: Str {
+  not_understood  | "this is neither a heading nor a house's line"
+  no_ward         | "this needs a ward heading above it, with no stray line between"
+}
+
+pub data Round { month: Month, entries: Map<Address, List<Entry>>, strays: List<Stray> }
+
+fn month_heading(tokens: [Token]) -> Month? {
+  // A bare "2083-09" could be a house and its reading, so it needs the keyword.
+  if tokens.first() is some(:keyword(:month)) { return month.from_tokens(tokens[1..]) }
+  month.from_name(tokens)
+}
+
+// Reads "ward 3", which the ward's name may follow, or "3 ward".
+fn ward_heading(tokens: [Token]) -> Size? {
+  match tokens {
+    [:keyword(:ward), :number(ward), ..] if tokens[2..].all(token => token is :word(_)) => ward
+    [:number(ward), :keyword(:ward)] => ward
+    else => none
+  }
+}
+
+fn replacement(tokens: [Token]) -> Replacement? {
+  match tokens {
+    [:number(old_final), :number(new_start), :number(new_now)] => {
+      Replacement { old_final, new_start, new_now }
+    }
+    [
+      :number(old_final),
+      :number(new_start),
+      :number(new_now),
+      :keyword(:digits),
+      :number(digits),
+    ] => {
+      Replacement { old_final, new_start, new_now, digits: try Digits.of(digits) }
+    }
+    else => none
+  }
+}
+
+// Reads what follows the house number.
+fn visit(tokens: [Token]) -> Visit {
+  is_confirmed = tokens.has(:keyword(:confirmed))
+  rest = tokens.filter(token => token is not :keyword(:confirmed | :replaced))
+  if tokens.has(:keyword(:replaced)) {
+    change = replacement(rest) else return :garbled_replacement
+    return :seen(:replacement(change), is_confirmed)
+  }
+
+  if tokens.has(:keyword(:locked)) { return :locked }
+  if rest is [:number(shows)] { return :seen(:reading(shows), is_confirmed) }
+
+  // Three numbers are likely to be a replacement whose keyword was misspelled.
+  if rest.count(token => token is :number(_)) >= 3 { :garbled_replacement } else { :garbled }
+}
+
+fn house_number(tokens: [Token]) -> Size? {
+  match tokens {
+    [:number(_), :keyword(:ward), ..] => none
+    [:number(house), ..] => house
+    else => none
+  }
+}
+
+const heading_needed =
+  "a round must begin with its month, such as \"month 2083-09\" or \"2083 Poush\""
+
+pub fn parse(text: Str) -> Round {
+  var heading: Month? = none, ward: Size? = none
+  var entries = Map<Address, List<Entry>>(), strays = List<Stray>()
+  for index, typed in text.lines() {
+    tokens = words.tokens(typed)
+    if tokens.is_empty() { continue }
+    line = Line { number: index + 1, text: unicode.trim(typed) }
+    if month_heading(tokens) is some(named) {
+      if heading is some(first) and first != named {
+        fail Invalid { line: line.number, message: "each month needs a file of its own" }
+      }
+
+      heading = named
+    } else if heading is none {
+      fail Invalid { line: line.number, message: heading_needed }
+    } else if ward_heading(tokens) is some(number) {
+      ward = number
+    } else if house_number(tokens) is some(house) {
+      if ward is some(current) {
+        entry = Entry { line, visit: visit(tokens[1..]) }
+        entries.get_or_insert(Address { ward: current, house }, []).push(entry)
+      } else {
+        strays.push(Stray { line, problem: :no_ward })
+      }
+    } else {
+      // It may be a mistyped heading, so the lines below it may belong to another ward.
+      ward = none
+      strays.push(Stray { line, problem: :not_understood })
+    }
+  }
+
+  Round { month: heading else fail Invalid { line: 1, message: heading_needed }, entries, strays }
+}
+
+// Settles what several lines about one house come to. Their order doesn't matter, since a second
+// number is as likely to be a neighbor's, under the wrong house, as it is to be a correction.
+pub fn combine(visits: [Visit]) -> Visit {
+  claim if result is :seen(_, _) { visits.has(result) }
+
+  // A number is used only if no line of the same standing disagrees with it.
+  claim if result is :seen(_, false) {
+    every other in visits { other == result or other is :locked }
+  }
+
+  claim if result is :seen(_, true) {
+    every other in visits {
+      if other is :seen(_, true) { other == result }
+    }
+  }
+
+  // A report of a replacement is never lost.
+  claim every other in visits {
+    if account.reports_replacement(other) { account.reports_replacement(result) }
+  }
+
+  if visits.is_empty() { return :missed }
+  has_confirmed = visits.any(each_visit => each_visit is :seen(_, true))
+  deciding = visits.filter(each_visit => if has_confirmed {
+    each_visit is :seen(_, true)
+  } else {
+    each_visit is not :locked
+  })
+
+  first = deciding.first() else return :locked
+  outcome: Visit = if deciding.all(other => other == first) { first } else { :conflicting }
+  is_replaced = visits.any(each_visit => account.reports_replacement(each_visit))
+  if is_replaced and not account.reports_replacement(outcome) {
+    :garbled_replacement
+  } else {
+    outcome
+  }
+}

@@ -1,0 +1,67 @@
+// What these lines, in ward 1, say about house 12.
+fn said(lines: Str) -> Visit {
+  round = parse("month 2083-09\nward 1\n{lines}")
+  entries = round.entries.get(Address { ward: 1, house: 12 }) else return combine([])
+  combine(entries.map(entry => entry.visit))
+}
+
+fn replaced(is_confirmed: Bool, digits: Digits? = none) -> Visit {
+  change = Replacement { old_final: 4600, new_start: 0, new_now: 15, digits }
+  :seen(:replacement(change), is_confirmed)
+}
+
+test "each kind of line is understood in both languages" {
+  expect said(each("12 4521", "घर नं. १२: ४5२1", "12 4521 # new dog"))
+    == :seen(:reading(4521), false)
+  expect said(each("12 4521 confirmed", "१२ पक्का ४५२१")) == :seen(:reading(4521), true)
+  expect said(each("12 locked", "१२ ढोका बन्द", "१२ ताला लागेको", "12 locked, back at 5")) == :locked
+  expect said(each("12 replaced 4600 0 15", "१२ मिटर फेरियो ४६०० ० १५")) == replaced(false)
+  expect said("12 replaced 4600 0 15 digits 6 confirmed") == replaced(true, 6)
+  expect said("13 4521") == :missed
+}
+
+test "no number is guessed from a garbled line" {
+  expect said(each("12", "12 45 21", "12 4,521", "12 45o1", "12 4521?", "12 452.1")) == :garbled
+  expect said(
+    each(
+      "12 replaced",
+      "12 new meter 15",
+      "12 replaced 4600.5 15",
+      "12 replaced 4600 0 15 digits 0",
+      "12 replcaed 4600 0 15",
+    )
+  ) == :garbled_replacement
+}
+
+test "several lines about one house come to the same thing in either order" {
+  (first, second, outcome): (Str, Str, Visit) = each(
+    ("12 locked", "12 4521", :seen(:reading(4521), false)),
+    ("12 4521", "१२ ४५२१", :seen(:reading(4521), false)),
+    ("12 4521", "12 4531", :conflicting),
+    ("12 4521", "12 4531?", :conflicting),
+    ("12 4521", "12 4531 confirmed", :seen(:reading(4531), true)),
+    ("12 4521 confirmed", "12 4531 confirmed", :conflicting),
+    ("12 replaced 4600 0 15", "12 15 confirmed", :garbled_replacement),
+    ("12 replaced", "12 replaced 4600 0 15 confirmed", replaced(true)),
+  )
+  expect said("{first}\n{second}") == outcome
+  expect said("{second}\n{first}") == outcome
+}
+
+test "a house belongs to the ward whose heading it's under" {
+  round = parse("# Sita's phone\r\n२०८३ पुस\r\nवडा २ तल्लो गाउँ\r\n1 10\r\n\r\n३ नं. वडा\r\n1 20\r\n")
+  expect "{round.month}" == "2083-09"
+  expect round.entries.keys() == [Address { ward: 2, house: 1 }, Address { ward: 3, house: 1 }]
+  expect round.strays.is_empty()
+}
+
+test "lines under a mistyped heading don't go to the ward before it" {
+  heading = each("wrad 2", "ward", "ward 2 3", "2 ward lower", "ward two")
+  round = parse("month 2083-09\n5 5\nward 1\n{heading}\n1 10\nward 3\n1 20")
+  expect round.entries.keys() == [Address { ward: 3, house: 1 }]
+  expect round.strays.map(stray => (stray.line.number, stray.problem))
+    == [(2, :no_ward), (4, :not_understood), (5, :no_ward)]
+}
+
+expect parse(each("", "ward 1\n1 10", "2083-09", "month 2083-13")) fails Invalid { line: 1, .. }
+expect parse("month 2083-09\n2083 Poush\n2083 Magh") fails Invalid { line: 3, .. }
