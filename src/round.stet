@@ -17,6 +17,8 @@ pub data Stray { line: Line, problem: Problem }
 pub table Problem | message: Str {
   not_understood  | "this is neither a heading nor a house's line"
   no_ward         | "this needs a ward heading above it, with no stray line between"
+  unknown_house   | "the register has no such house in this ward"
+  not_open_yet    | "this house's opening reading is from this month or a later one"
 }
 
 pub data Round { month: Month, entries: Map<Address, List<Entry>>, strays: List<Stray> }

@@ -1,0 +1,40 @@
+fn village() -> List<Household> {
+  register.parse("""
+    ward,house,name,digits,max,opened,reading
+    2,1,Sita,4,100,2083-11,9950
+    1,1,Ram,4,100,2083-11,100
+    1,2,Maya,4,100,2083-12,0
+    """)
+}
+
+// Each household's use and total in the latest round.
+fn figures(rounds: [Str]) -> Text {
+  page = latest_page(village(), rounds.map(text => round.parse(text)))
+  page.statements.map(row => "{row.household.name} {row.use.units}/{row.total}").join(", ")
+}
+
+const chait = "month 2083-12\nward 1\n1 130\nward 2\n1 9990"
+const baisakh = "month 2084-01\nward 1\n2 7\n1 locked\nward 2\n1 25"
+
+test "statements are in walking order, from the month after each opening reading" {
+  expect figures([chait]) == "Sita 40/40, Ram 30/30"
+  expect figures([chait, baisakh]) == "Sita 35/75, Ram 30/60, Maya 7/7"
+  expect figures([baisakh, chait]) == figures([chait, baisakh])
+  expect figures(["month 2083-11"]) == ""
+}
+
+test "every month needs exactly one round" {
+  (rounds, complaint): (List<Str>, Str) = each(
+    ([baisakh], "there's no round for 2083-12."),
+    ([chait, "month 2084-02"], "there's no round for 2084-01."),
+    ([chait, "month 2094-01"], "there's no round for 2084-01."),
+    ([chait, baisakh, chait], "there are two rounds for 2083-12"),
+  )
+  expect (figures(rounds) catch e { "{e}" }).starts_with(complaint)
+}
+
+test "lines that reach no account are listed" {
+  typed = round.parse("month 2083-12\nward 1\n9 5\n1 130\n2 5\n9 6\ntea")
+  expect left_out(village(), typed).map(stray => (stray.line.number, stray.problem))
+    == [(3, :unknown_house), (5, :not_open_yet), (6, :unknown_house), (7, :not_understood)]
+}
