@@ -1,0 +1,44 @@
+// Words a month's page for the treasurer and the reader.
+import unicode
+import ./book { Page, Statement }
+
+// The reading as the dial shows it, or nothing if there's no real one.
+fn reading(row: Statement) -> Text {
+  :real(moved) = row.use.basis else return ""
+  moved.meter.shows.zero_pad(moved.meter.digits)
+}
+
+fn basis(row: Statement) -> Text {
+  :real(moved) = row.use.basis else return "estimated"
+  var marks = List<Str>()
+  if row.visit is :seen(:replacement(_), _) { marks.push("replaced") }
+  if moved.is_rollover { marks.push("rollover") }
+  if row.visit is :seen(_, true) { marks.push("confirmed") }
+  described = if marks.is_empty() { "read" } else { marks.join(", ") }
+  estimated = row.before.estimates.sum()
+  if estimated == 0 { described } else { "{described} ({moved.units} less {estimated} estimated)" }
+}
+
+// The name comes last, because terminals disagree about the width of Devanagari.
+fn use_rows(page: Page) -> List<List<Text>> {
+  var rows: List<List<Text>> = [["ward", "house", "reading", "use", "total", "basis", "name"]]
+  for row in page.statements {
+    address = row.household.address
+    rows.push([
+      "{address.ward}",
+      "{address.house}",
+      reading(row),
+      "{row.use.units}",
+      "{row.total}",
+      basis(row),
+      row.household.name,
+    ])
+  }
+
+  rows
+}
+
+pub fn use_table(page: Page) -> Text {
+  columns = unicode.format_table(use_rows(page), [:right, :right, :right, :right, :right])
+  "Use in {page.month}\n\n{columns}"
+}
