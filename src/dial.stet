@@ -20,6 +20,9 @@ pub type Typed = Int where it >= 0
 
 pub data Meter { digits: Digits, shows: Int } where 0 <= shows < dial_size(digits)
 
+// A number as the dial shows it, with its leading zeros.
+pub fn Meter.face(self, number: Int) -> Text { number.zero_pad(@digits) }
+
 // The old meter's last reading, and the new one's when it was fitted and on the day of the round.
 // Without `digits`, the new dial is as long as the old one.
 pub data Replacement { old_final: Typed, new_start: Typed, new_now: Typed, digits: Digits? = none }

@@ -7,6 +7,7 @@ import system
 import ./book
 import ./register { Household, Invalid }
 import ./report
+import ./revisits
 import ./round { Round }
 
 // Works out each household's use in the latest round, and which meters to visit again.
@@ -67,7 +68,7 @@ fn run(options: Options) -> u8 {
 
   has_strays = warn_of_strays(households, options.rounds, rounds)
   page = book.latest_page(households, rounds) catch e { fail Refusal { message: "{e}" } }
-  io.write_stdout(report.use_table(page)) catch e {
+  io.write_stdout("{report.use_table(page)}\n{revisits.list(page)}") catch e {
     return io.report(3, "meterbook: the output is incomplete: {e}")
   }
 

@@ -25,9 +25,30 @@ const sample_use = """
 
   """
 
+const sample_revisits = """
+  Visit again for 2083-09, in walking order
+
+  Ward 3
+    House 5, हरि गुरुङ
+      The use would be over the maximum. If the dial does show this, add "confirmed".
+      Line 5: ५ ५४५१
+      Last read 1 month ago, at 4520. Expect 4520 to 4620.
+
+  Ward 1
+    House 4, धन बहादुर मगर
+      The door was locked.
+      Line 9: 4 locked, gone to Pokhara
+      Last read 1 month ago, at 0758. Expect 0758 to 0818.
+    House 6, Health post
+      The round has no reading for this house.
+      Last read 1 month ago, at 6485. Expect 6485 to 6635.
+
+  """
+
 test "the sample village" with scenarios {
   with_sample(() => {
-    expect run_command("{earlier} 2083-09.txt") == CommandResult { stdout: sample_use }
+    expect run_command("{earlier} 2083-09.txt")
+      == CommandResult { stdout: "{sample_use}\n{sample_revisits}" }
   })
 }
 

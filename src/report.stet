@@ -1,11 +1,11 @@
-// Words a month's page for the treasurer and the reader.
+// Lays out each household's use for the treasurer.
 import unicode
 import ./book { Page, Statement }
 
 // The reading as the dial shows it, or nothing if there's no real one.
 fn reading(row: Statement) -> Text {
   :real(moved) = row.use.basis else return ""
-  moved.meter.shows.zero_pad(moved.meter.digits)
+  moved.meter.face(moved.meter.shows)
 }
 
 fn basis(row: Statement) -> Text {

@@ -1,0 +1,69 @@
+// The reader's list of meters to visit again.
+import printf
+import ./account { Reason }
+import ./book { Page, Statement }
+import ./dial
+
+const replacement_form = "\"replaced OLD_FINAL NEW_START NEW_NOW\""
+
+fn explanation(reason: Reason) -> Text {
+  match reason {
+    :locked => "The door was locked."
+    :missed => "The round has no reading for this house."
+    :garbled => "The line can't be made out."
+    :conflicting =>
+      "The lines disagree. Delete the wrong one, or add \"confirmed\" to the right one."
+    :unsettled_replacement => "A new meter was reported. It needs one line: {replacement_form}."
+    :doubted(:off_the_dial) => "A number has more digits than the dial."
+    :doubted(:too_high) => {
+      "The use would be over the maximum. If the dial does show this, add \"confirmed\"."
+    }
+    :doubted(:too_low) => "The number went down, and a rollover would be over the maximum."
+    :doubted(:most_of_a_turn) => {
+      "A rollover would be more than half the dial. If it did go that far, add \"confirmed\"."
+    }
+  }
+}
+
+// Where the dial stood, and how far the maximum lets it have gone.
+fn expectation(row: Statement) -> Text {
+  meter = row.before.meter
+  months = (row.before.estimates.size + 1).with_noun("month", "months")
+  last = meter.face(meter.shows)
+  if row.before.awaits_replacement or account.reports_replacement(row.visit) {
+    return "The old meter was last read {months} ago, at {last}."
+  }
+
+  history = "Last read {months} ago, at {last}."
+  size = dial.dial_size(meter.digits)
+  allowance = row.before.allowance()
+  if allowance >= size { return history }
+  "{history} Expect {last} to {meter.face((meter.shows + allowance) % size)}."
+}
+
+fn details(row: Statement, reason: Reason) -> List<Text> {
+  var lines: List<Text> = [explanation(reason)]
+  for line in row.lines {
+    lines.push("Line {line.number}: {printf.replace_control_chars(line.text.replace("\t", " "))}")
+  }
+
+  lines.push(expectation(row))
+  lines
+}
+
+pub fn list(page: Page) -> Text {
+  var body = "", ward: Size? = none
+  for row in page.statements {
+    :estimated(reason) = row.use.basis else continue
+    address = row.household.address
+
+    // A ward's heading is repeated if the path leaves the ward and comes back.
+    if ward != address.ward { body.add("\nWard {address.ward}\n") }
+    ward = address.ward
+    body.add("  House {address.house}, {printf.replace_control_chars(row.household.name)}\n")
+    for line in details(row, reason) { body.add("    {line}\n") }
+  }
+
+  if body.is_empty() { return "No meter needs another visit for {page.month}.\n" }
+  "Visit again for {page.month}, in walking order\n{body}"
+}

@@ -1,0 +1,46 @@
+import ./register
+import ./round
+
+const heading = "ward,house,name,digits,max,opened,reading\n"
+
+// The list after these months' lines, for one four-digit meter that opened at 9950.
+fn list_after(months: [Str], maximum: Int = 100) -> Text {
+  households = register.parse("{heading}1,1,Ram,4,{maximum},2082-12,9950")
+  var rounds = List<round.Round>()
+  for at, lines in months {
+    rounds.push(round.parse("month 2083-{at + 1}\nward 1\n{lines}"))
+  }
+
+  list(book.latest_page(households, rounds))
+}
+
+expect list_after(["1 0020"]) == "No meter needs another visit for 2083-01.\n"
+
+test "each reason is explained" {
+  (lines, expected) = each(
+    ("1 99 60", "The line can't be made out.\n    Line 3: 1 99 60\n"),
+    ("1 9960\n1\t9970", "to the right one.\n    Line 3: 1 9960\n    Line 4: 1 9970\n"),
+    ("1 99600", "more digits than the dial"),
+    ("1 9940", "a rollover would be over the maximum"),
+    ("1 replaced", "A new meter was reported"),
+  )
+  expect list_after([lines]).contains(expected)
+  expect list_after(["1 9940"], maximum: 10_000).contains("more than half the dial")
+}
+
+test "the expected range grows each month, and is left out when it would mislead" {
+  expect list_after(["", ""]).ends_with("Last read 2 months ago, at 9950. Expect 9950 to 0150.\n")
+  expect list_after(["", ""], maximum: 5000).ends_with("Last read 2 months ago, at 9950.\n")
+  expect list_after(["1 replaced", "1 20"])
+    .ends_with("old meter was last read 2 months ago, at 9950.\n")
+}
+
+test "the list follows the register when the path comes back to a ward" {
+  rows = ["2,9", "1,5", "1,3", "2,1"].map(address => "{address},Ram,4,100,2082-12,0\n").join("")
+  typed = round.parse("month 2083-1\nward 2\n1 locked\n9 locked\nward 1\n3 locked\n5 locked")
+  listed = list(book.latest_page(register.parse(heading + rows), [typed]))
+  expect listed.lines().filter(line => line.contains("Ward") or line.contains("House")).join("|")
+    == "Ward 2|  House 9, Ram|Ward 1|  House 5, Ram|  House 3, Ram|Ward 2|  House 1, Ram"
+}
+
+expect not list_after(["1 locked \u{1b}[2J"]).contains("\u{1b}")
