@@ -33,6 +33,7 @@ const sample_revisits = """
       The use would be over the maximum. If the dial does show this, add "confirmed".
       Line 5: ५ ५४५१
       Last read 1 month ago, at 4520. Expect 4520 to 4620.
+      It may be 4551, typed with two digits swapped.
 
   Ward 1
     House 4, धन बहादुर मगर

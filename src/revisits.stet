@@ -2,7 +2,8 @@
 import printf
 import ./account { Reason }
 import ./book { Page, Statement }
-import ./dial
+import ./dial { Doubt, Typed }
+import ./slips
 
 const replacement_form = "\"replaced OLD_FINAL NEW_START NEW_NOW\""
 
@@ -41,6 +42,26 @@ fn expectation(row: Statement) -> Text {
   "{history} Expect {last} to {meter.face((meter.shows + allowance) % size)}."
 }
 
+// What may lie behind a doubted reading.
+fn hints(row: Statement, typed: Typed, doubt: Doubt) -> List<Text> {
+  meter = row.before.meter
+  allowance = row.before.allowance()
+  usual = row.before.estimates.sum() + row.use.units
+  var lines = List<Text>()
+  if slips.guess(meter, typed, allowance, usual) is some(guess) {
+    lines.push("It may be {meter.face(guess.meant)}, typed with {guess.slip.description}.")
+  }
+
+  if doubt is :too_low | :most_of_a_turn {
+    if typed <= allowance { lines.push("If it's a new meter, type {replacement_form}.") }
+    if meter.shows - typed <= allowance {
+      lines.push("If the dial does show this, the last reading may have been too high.")
+    }
+  }
+
+  lines
+}
+
 fn details(row: Statement, reason: Reason) -> List<Text> {
   var lines: List<Text> = [explanation(reason)]
   for line in row.lines {
@@ -48,6 +69,10 @@ fn details(row: Statement, reason: Reason) -> List<Text> {
   }
 
   lines.push(expectation(row))
+  if reason is :doubted(doubt) and row.visit is :seen(:reading(typed), _) {
+    lines.append(hints(row, typed, doubt))
+  }
+
   lines
 }
 

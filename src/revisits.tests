@@ -43,4 +43,12 @@ test "the list follows the register when the path comes back to a ward" {
     == "Ward 2|  House 9, Ram|Ward 1|  House 5, Ram|  House 3, Ram|Ward 2|  House 1, Ram"
 }
 
+test "a lower number gets the hints that fit it" {
+  expect list_after(["1 9599"])
+    .ends_with("0050.\n    It may be 9959, typed with two digits swapped.\n")
+  expect list_after(["1 77"]).contains("If it's a new meter")
+  expect list_after(["1 9940"]).contains("the last reading may have been too high")
+  expect list_after(["1 5555"]).ends_with("Expect 9950 to 0050.\n")
+}
+
 expect not list_after(["1 locked \u{1b}[2J"]).contains("\u{1b}")
