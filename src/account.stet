@@ -36,6 +36,9 @@ pub type Account {
 
 pub fn Account.new(meter: Meter, maximum: Maximum) -> Account { Account { meter, maximum } }
 
+// A new maximum applies to every month since the last real reading.
+pub fn Account.declare(edit self, maximum: Maximum) { @maximum = maximum }
+
 // The most that the household may have used from its last real reading to the end of this month.
 pub fn Account.allowance(self) -> Int { @maximum * (@estimates.size + 1) }
 

@@ -60,6 +60,10 @@ fn statement(household: Household, edit account: Account, typed: Round) -> State
     visits = entries.map(entry => entry.visit)
   }
 
+  if typed.declarations.get(household.address) is some(declared) {
+    account.declare(declared.maximum)
+  }
+
   before = copy account
   visit = round.combine(visits)
   use = account.close_month(visit)
@@ -105,14 +109,14 @@ pub fn latest_page(households: [Household], take rounds: List<Round>) -> Page {
 pub fn left_out(households: [Household], typed: Round) -> List<Stray> {
   is_open_at = Map.of(households, household => (household.address, is_open(household, typed.month)))
   var strays = copy typed.strays
-  for address, entries in typed.entries {
+  for (address, line) in typed.house_lines() {
     problem: round.Problem = match is_open_at.get(address) {
       some(true) => continue
       some(false) => :not_open_yet
       none => :unknown_house
     }
 
-    for entry in entries { strays.push(Stray { line: entry.line, problem }) }
+    strays.push(Stray { line, problem })
   }
 
   strays.sort_by(stray => stray.line.number)

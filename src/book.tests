@@ -38,3 +38,17 @@ test "lines that reach no account are listed" {
   expect left_out(village(), typed).map(stray => (stray.line.number, stray.problem))
     == [(3, :unknown_house), (5, :not_open_yet), (6, :unknown_house), (7, :not_understood)]
 }
+
+test "a new maximum holds from its round on, and leaves earlier months alone" {
+  over = "month 2083-12\nward 2\n1 0080"
+  expect figures([over]).starts_with("Sita 0/0")
+  expect figures([over + "\n१ सीमा १३०"]).starts_with("Sita 130/130")
+  expect figures([over + "\n1 max 130", "month 2084-01\nward 2\n1 210"]).starts_with("Sita 130/260")
+  expect figures([chait, baisakh + "\n1 max 35"]).starts_with("Sita 35/75")
+}
+
+test "a maximum that can't be used is listed" {
+  typed = round.parse("month 2083-12\nward 1\n9 max 5\n1 max 50\n1 max 50\n1 max 60")
+  expect left_out(village(), typed).map(stray => (stray.line.number, stray.problem))
+    == [(3, :unknown_house), (6, :second_maximum)]
+}

@@ -14,14 +14,14 @@ fn with_sample(scene: fn()) {
 const sample_use = """
   Use in 2083-09
 
-  ward  house  reading  use  total  basis                        name
-     3      7     0012   47    132  rollover                     सीता राई
-     3      2     1270  -10     70  read (30 less 40 estimated)  Pemba Sherpa
-     3      5            30     90  estimated                    हरि गुरुङ
-     3      9     0018   38    108  replaced                     Maya Tamang
-     1      2    21005  305    905  read                         Gopal's mill
-     1      4            23     71  estimated                    धन बहादुर मगर
-     1      6            95    280  estimated                    Health post
+  ward  house  reading  use  total  max  basis                        name
+     3      7     0012   47    132  100  rollover                     सीता राई
+     3      2     1270  -10     70   80  read (30 less 40 estimated)  Pemba Sherpa
+     3      5            30     90  100  estimated                    हरि गुरुङ
+     3      9     0018   38    108  100  replaced                     Maya Tamang
+     1      2    21005  305    905  400  read                         Gopal's mill
+     1      4            23     71   60  estimated                    धन बहादुर मगर
+     1      6            95    280  150  estimated                    Health post
 
   """
 

@@ -21,7 +21,9 @@ fn basis(row: Statement) -> Text {
 
 // The name comes last, because terminals disagree about the width of Devanagari.
 fn use_rows(page: Page) -> List<List<Text>> {
-  var rows: List<List<Text>> = [["ward", "house", "reading", "use", "total", "basis", "name"]]
+  var rows: List<List<Text>> = [
+    ["ward", "house", "reading", "use", "total", "max", "basis", "name"],
+  ]
   for row in page.statements {
     address = row.household.address
     rows.push([
@@ -30,6 +32,7 @@ fn use_rows(page: Page) -> List<List<Text>> {
       reading(row),
       "{row.use.units}",
       "{row.total}",
+      "{row.before.maximum}",
       basis(row),
       row.household.name,
     ])
@@ -39,6 +42,6 @@ fn use_rows(page: Page) -> List<List<Text>> {
 }
 
 pub fn use_table(page: Page) -> Text {
-  columns = unicode.format_table(use_rows(page), [:right, :right, :right, :right, :right])
+  columns = unicode.format_table(use_rows(page), [:right, :right, :right, :right, :right, :right])
   "Use in {page.month}\n\n{columns}"
 }

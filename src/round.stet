@@ -1,6 +1,6 @@
 // Reads one month's round, as it was typed on the phone.
 import unicode
-import ./account { Visit }
+import ./account { Maximum, Visit }
 import ./dial { Digits, Replacement }
 import ./month { Month }
 import ./register { Address, Invalid }
@@ -11,6 +11,9 @@ pub data Line { number: Size, text: Text }
 // A line about one house.
 pub data Entry { line: Line, visit: Visit }
 
+// A household's new maximum. Changing the register would also change months that have been billed.
+pub data Declaration { line: Line, maximum: Maximum }
+
 // A line that can't be tied to a household.
 pub data Stray { line: Line, problem: Problem }
 
@@ -19,9 +22,15 @@ pub table Problem | message: Str {
   no_ward         | "this needs a ward heading above it, with no stray line between"
   unknown_house   | "the register has no such house in this ward"
   not_open_yet    | "this house's opening reading is from this month or a later one"
+  second_maximum  | "an earlier line gives this house another maximum"
 }
 
-pub data Round { month: Month, entries: Map<Address, List<Entry>>, strays: List<Stray> }
+pub data Round {
+  month: Month,
+  entries: Map<Address, List<Entry>> = Map(),
+  declarations: Map<Address, Declaration> = Map(),
+  strays: List<Stray> = [],
+}
 
 fn month_heading(tokens: [Token]) -> Month? {
   // A bare "2083-09" could be a house and its reading, so it needs the keyword.
@@ -83,38 +92,54 @@ fn house_number(tokens: [Token]) -> Size? {
 const heading_needed =
   "a round must begin with its month, such as \"month 2083-09\" or \"2083 Poush\""
 
+// `tokens` are what follows the house number.
+fn Round.add_house_line(edit self, address: Address, line: Line, tokens: [Token]) {
+  if tokens is [:keyword(:max), :number(units)] and Maximum.of(units) is some(maximum) {
+    first = @declarations.get_or_insert(address, Declaration { line, maximum }).maximum
+    if first != maximum { @strays.push(Stray { line, problem: :second_maximum }) }
+  } else {
+    @entries.get_or_insert(address, []).push(Entry { line, visit: visit(tokens) })
+  }
+}
+
 pub fn parse(text: Str) -> Round {
-  var heading: Month? = none, ward: Size? = none
-  var entries = Map<Address, List<Entry>>(), strays = List<Stray>()
+  var started: Round? = none, ward: Size? = none
   for index, typed in text.lines() {
     tokens = words.tokens(typed)
     if tokens.is_empty() { continue }
     line = Line { number: index + 1, text: unicode.trim(typed) }
-    if month_heading(tokens) is some(named) {
-      if heading is some(first) and first != named {
+    heading = month_heading(tokens)
+    if started is none and heading is some(month) { started = Round { month } }
+    edit round = started else fail Invalid { line: line.number, message: heading_needed }
+    if heading is some(named) {
+      if named != round.month {
         fail Invalid { line: line.number, message: "each month needs a file of its own" }
       }
-
-      heading = named
-    } else if heading is none {
-      fail Invalid { line: line.number, message: heading_needed }
     } else if ward_heading(tokens) is some(number) {
       ward = number
     } else if house_number(tokens) is some(house) {
-      if ward is some(current) {
-        entry = Entry { line, visit: visit(tokens[1..]) }
-        entries.get_or_insert(Address { ward: current, house }, []).push(entry)
-      } else {
-        strays.push(Stray { line, problem: :no_ward })
+      match ward {
+        some(current) => round.add_house_line(Address { ward: current, house }, line, tokens[1..])
+        none => round.strays.push(Stray { line, problem: :no_ward })
       }
     } else {
       // It may be a mistyped heading, so the lines below it may belong to another ward.
       ward = none
-      strays.push(Stray { line, problem: :not_understood })
+      round.strays.push(Stray { line, problem: :not_understood })
     }
   }
 
-  Round { month: heading else fail Invalid { line: 1, message: heading_needed }, entries, strays }
+  started else fail Invalid { line: 1, message: heading_needed }
+}
+
+// The lines that are about a house, in no particular order.
+pub fn Round.house_lines(self) -> List<(Address, Line)> {
+  var lines = @declarations.map((address, declared) => (address, declared.line))
+  for address, entries in @entries {
+    for entry in entries { lines.push((address, entry.line)) }
+  }
+
+  lines
 }
 
 // Settles what several lines about one house come to. Their order doesn't matter, since a second

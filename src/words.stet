@@ -1,7 +1,7 @@
 // Splits a hand-typed line into numbers and words, in Nepali or English.
 import unicode
 
-pub type Keyword = month | ward | locked | replaced | confirmed | digits
+pub type Keyword = month | ward | locked | replaced | confirmed | digits | max
 
 pub type Token = number(Size) | keyword(Keyword) | word(Text)
 
@@ -12,6 +12,7 @@ table keyword(word: Str) -> Keyword? {
   "replaced" or "changed" or "new" or "feriyo" or "फेरियो" or "फेरेको" or "नयाँ" => :replaced
   "confirmed" or "pakka" or "पक्का"          => :confirmed
   "digits" or "अंक" or "अङ्क"                 => :digits
+  "max" or "सीमा"                           => :max
   else                                      => none
 }
 
