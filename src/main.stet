@@ -12,13 +12,18 @@ import ./round { Round }
 
 // Works out each household's use in the latest round, and which meters to visit again.
 data Options {
-  register: cli.File,  // the households in walking order, as CSV
-  rounds: RoundFiles,  // a typed round for every month so far, in any order
+  register: cli.File,     // the households in walking order, as CSV
+  rounds: RoundFiles,     // a typed round for every month so far, in any order
+  print: Output = :both,  // use and visits, just one of them, or use as CSV
 }
+
+type Output = both | use | visits | csv
 
 type RoundFiles = List<cli.File> where it.size > 0
 
-Options is cli.Cli { register as "REGISTER", rounds as "ROUND" }
+Options is cli.Cli {
+  register as "REGISTER", rounds as "ROUND", print as "--print"
+}
 
 // Input that nothing can be worked out from.
 type Refusal { message: Text }
@@ -56,6 +61,15 @@ fn warn_of_strays(households: [Household], files: [cli.File], rounds: [Round]) -
   has_strays
 }
 
+fn render(page: book.Page, output: Output) -> Text {
+  match output {
+    :both => "{report.use_table(page)}\n{revisits.list(page)}"
+    :use => report.use_table(page)
+    :visits => revisits.list(page)
+    :csv => report.use_csv(page)
+  }
+}
+
 fn run(options: Options) -> u8 {
   households = register.parse(read_file(options.register)) catch Invalid(problem) {
     fail refusal(options.register, problem)
@@ -68,7 +82,7 @@ fn run(options: Options) -> u8 {
 
   has_strays = warn_of_strays(households, options.rounds, rounds)
   page = book.latest_page(households, rounds) catch e { fail Refusal { message: "{e}" } }
-  io.write_stdout("{report.use_table(page)}\n{revisits.list(page)}") catch e {
+  io.write_stdout(render(page, options.print)) catch e {
     return io.report(3, "meterbook: the output is incomplete: {e}")
   }
 

@@ -53,6 +53,26 @@ test "the sample village" with scenarios {
   })
 }
 
+test "each part can be printed alone" with scenarios {
+  with_sample(() => {
+    expect run_command("{earlier} 2083-09.txt --print use").stdout == sample_use
+    expect run_command("{earlier} 2083-09.txt --print visits").stdout == sample_revisits
+  })
+}
+
+test "the CSV keeps a credit as a number, and doesn't let a name run as a formula" with scenarios {
+  with_sample(() => {
+    write_file("one.csv", "ward,house,name,digits,max,opened,reading\n1,1,=Ram,4,50,2083-01,9950")
+    write_file("a", "month 2083-02\nward 1\n1 9990")
+    write_file("b", "month 2083-03")
+    write_file("c", "month 2083-04\nward 1\n1 replaced 2 0 3 digits 5 confirmed")
+    expect run_command("one.csv a b c --print csv").stdout
+      == "\u{feff}ward,house,reading,use,total,max,basis,name\r\n"
+        + `"1","1","00003","-25","55","50","replaced, rollover, confirmed (15 less 40 estimated)",`
+        + "\"'=Ram\"\r\n"
+  })
+}
+
 test "a line that's left out is named, and the rest is still worked out" with scenarios {
   with_sample(() => {
     write_file("pus", "2083 Pus\nward 3\n70 12\n7 12\n")

@@ -1,4 +1,5 @@
 // Lays out each household's use for the treasurer.
+import csv
 import unicode
 import ./book { Page, Statement }
 
@@ -44,4 +45,11 @@ fn use_rows(page: Page) -> List<List<Text>> {
 pub fn use_table(page: Page) -> Text {
   columns = unicode.format_table(use_rows(page), [:right, :right, :right, :right, :right, :right])
   "Use in {page.month}\n\n{columns}"
+}
+
+// For a spreadsheet. The byte-order mark makes Excel read the names as UTF-8.
+pub fn use_csv(page: Page) -> Text {
+  var writer = csv.Writer.for_people(',')
+  for row in use_rows(page) { writer.write_row(row) }
+  "\u{feff}{writer.take_text()}"
 }
