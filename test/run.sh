@@ -1,0 +1,53 @@
+#!/bin/sh
+# Runs the built program, $PROGRAM, on a small village and on twenty years of a large one.
+set -eu
+
+expect_exit() {
+  expected=$1
+  shift
+  code=0
+  "$PROGRAM" "$@" > out 2> err || code=$?
+  [ "$code" = "$expected" ] || { echo "$*: exit code $code, not $expected: $(cat err)"; exit 1; }
+}
+
+expect_text() {
+  grep -qF -- "$2" "$1" || { echo "expected '$2' in $1, but got: $(cat "$1")"; exit 1; }
+}
+
+printf 'ward,house,name,digits,max,opened,reading\n1,1,सीता,4,100,2083-08,9990\n' > homes.csv
+printf '२०८३ पुस\nवडा १\n१ ००१५\n' > पुस.txt
+expect_exit 0 homes.csv पुस.txt --print csv
+expect_text out '1,1,0015,25,25,100,rollover,सीता'
+
+printf '2083 Magh\nward 1\n7 40\n' > magh.txt
+expect_exit 1 homes.csv magh.txt पुस.txt
+expect_text out 'House 1, सीता'
+expect_text err 'magh.txt:3: left out "7 40"'
+
+expect_exit 2 homes.csv magh.txt
+expect_text err "there's no round for 2083-09"
+
+printf '2083 Magh\n\377\n' > broken.txt
+expect_exit 2 homes.csv पुस.txt broken.txt
+expect_text err 'broken.txt'
+
+# Each of 2,000 houses uses its number of units a month, on a dial that wraps. A fifth of the doors
+# are locked in each round but the last.
+awk 'BEGIN {
+  print "ward,house,name,digits,max,opened,reading" > "large.csv"
+  for (ward = 1; ward <= 10; ward++) for (house = 1; house <= 200; house++)
+    print ward "," house ",घर,4,200,2062-12,0" > "large.csv"
+  for (month = 1; month <= 240; month++) {
+    file = "round-" month
+    print "month", 2063 + int((month - 1) / 12), (month - 1) % 12 + 1 > file
+    for (ward = 1; ward <= 10; ward++) {
+      print "वडा", ward > file
+      for (house = 1; house <= 200; house++)
+        print house, (month < 240 && (month + house) % 5 == 0 ? "ताला" : house * month % 10000) > file
+    }
+    close(file)
+  }
+}'
+expect_exit 0 large.csv round-* --print csv
+right=$(awk -F, 'NR > 1 && $4 == $2 && $5 == $2 * 240' out | wc -l)
+[ "$right" -eq 2000 ] || { echo "only $right of 2000 households are right"; exit 1; }
