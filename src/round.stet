@@ -41,7 +41,8 @@ fn month_heading(tokens: [Token]) -> Month? {
 // Reads "ward 3", which the ward's name may follow, or "3 ward".
 fn ward_heading(tokens: [Token]) -> Size? {
   match tokens {
-    [:keyword(:ward), :number(ward), ..] if tokens[2..].all(token => token is :word(_)) => ward
+    [:keyword(:ward), :number(ward), ..] if tokens[2..].all(token => token is not :number(_)) =>
+      ward
     [:number(ward), :keyword(:ward)] => ward
     else => none
   }

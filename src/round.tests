@@ -55,6 +55,11 @@ test "a house belongs to the ward whose heading it's under" {
   expect round.strays.is_empty()
 }
 
+test "a ward's name may contain a keyword" {
+  round = parse("month 2083-09\nवडा ४ नयाँ बस्ती\n1 10")
+  expect round.entries.keys() == [Address { ward: 4, house: 1 }]
+}
+
 test "lines under a mistyped heading don't go to the ward before it" {
   heading = each("wrad 2", "ward", "ward 2 3", "2 ward lower", "ward two")
   round = parse("month 2083-09\n5 5\nward 1\n{heading}\n1 10\nward 3\n1 20")
