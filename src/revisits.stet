@@ -69,6 +69,10 @@ fn details(row: Statement, reason: Reason) -> List<Text> {
   }
 
   lines.push(expectation(row))
+  if row.before.awaits_replacement {
+    lines.push("If it wasn't replaced, correct the earlier round that says it was.")
+  }
+
   if reason is :doubted(doubt) and row.visit is :seen(:reading(typed), _) {
     lines.append(hints(row, typed, doubt))
   }

@@ -29,10 +29,11 @@ test "each reason is explained" {
 }
 
 test "the expected range grows each month, and is left out when it would mislead" {
+  way_out = "If it wasn't replaced, correct the earlier round that says it was."
   expect list_after(["", ""]).ends_with("Last read 2 months ago, at 9950. Expect 9950 to 0150.\n")
   expect list_after(["", ""], maximum: 5000).ends_with("Last read 2 months ago, at 9950.\n")
   expect list_after(["1 replaced", "1 20"])
-    .ends_with("old meter was last read 2 months ago, at 9950.\n")
+    .ends_with("old meter was last read 2 months ago, at 9950.\n    {way_out}\n")
 }
 
 test "the list follows the register when the path comes back to a ward" {
