@@ -4,8 +4,6 @@ import ./words { Token }
 // A count of months, from the start of year 0.
 pub data Month { count: Size }
 
-Month is Ordered
-
 pub Month is Shown {
   fn text(self) -> Text { "{@count / 12}-{(@count % 12 + 1).zero_pad(2)}" }
 }
