@@ -24,3 +24,19 @@ SPEC.md is a brief, so these were decided without the owner.
    visit again, in walking order.
 6. A number means the same in Devanagari digits, Western digits or a mix.
 7. No typed line is dropped in silence, or put in a ward whose heading it wasn't under.
+
+## Other rules
+- An estimate is the monthly average between the last two real readings, rounded down and capped at
+  the maximum. With only the opening reading to go by, it's zero.
+- A replacement's two dials share one maximum. Until a reported replacement is believed, the house's
+  plain readings are estimated. A garbled line with three numbers after the house's counts as a report.
+- If lines about one house disagree, none is used, whatever their order. But any line outranks
+  `locked`, and a `confirmed` one outranks the rest, though it can't hide a reported replacement.
+- A line that is neither a heading nor a house's line may be a mistyped ward heading. So the lines
+  below it are left out, and named, until the next ward heading.
+- A new maximum covers every month since the last real reading. If a round gives a house two, the
+  first holds and the second is named as left out.
+- Lines left out of an earlier round are only counted, and don't change the exit code.
+- Two rounds for one month are refused, and so is a file that names two months.
+- A dial has 1 to 9 digits, and a maximum has at most 9. A reading with a decimal point is garbled.
+- Messages and figures are printed in English and Western digits.
