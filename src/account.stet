@@ -37,7 +37,11 @@ pub type Account {
 pub fn Account.new(meter: Meter, maximum: Maximum) -> Account { Account { meter, maximum } }
 
 // A new maximum applies to every month since the last real reading.
-pub fn Account.declare(edit self, maximum: Maximum) { @maximum = maximum }
+pub fn Account.declare(edit self, maximum: Maximum) {
+  claim self == Account { ..old self, maximum }
+
+  @maximum = maximum
+}
 
 // The most that the household may have used from its last real reading to the end of this month.
 pub fn Account.allowance(self) -> Int { @maximum * (@estimates.size + 1) }
@@ -46,6 +50,12 @@ pub fn Account.allowance(self) -> Int { @maximum * (@estimates.size + 1) }
 pub fn Account.estimate(self) -> Size { min(@monthly_average, @maximum) }
 
 pub fn reports_replacement(visit: Visit) -> Bool {
+  // Other claims call this, so a slip here would change what they mean.
+  claim result == match visit {
+    :seen(:replacement(_), _) | :garbled_replacement => true
+    :seen(:reading(_), _) | :locked | :missed | :garbled | :conflicting => false
+  }
+
   visit is :seen(:replacement(_), _) | :garbled_replacement
 }
 
@@ -87,6 +97,7 @@ pub fn Account.close_month(edit self, visit: Visit) -> Use {
     before.estimates.sum() + result.units == dial.dials_show(before.meter, sighting)
       and dial.is_as_seen(@meter, before.meter, sighting)
       and @estimates.is_empty()
+      and @monthly_average == dial.dials_show(before.meter, sighting) / (before.estimates.size + 1)
   }
 
   // A rollover fits the maximum for the months that it covers.
@@ -97,6 +108,7 @@ pub fn Account.close_month(edit self, visit: Visit) -> Use {
   // Anything else is remembered as an estimate, which owes nothing to the number that was typed.
   claim if result.basis is :estimated(_) {
     @meter == before.meter
+      and @monthly_average == before.monthly_average
       and result.units == min(before.monthly_average, before.maximum)
       and @estimates == before.estimates + [result.units]
   }

@@ -52,3 +52,11 @@ test "a maximum that can't be used is listed" {
   expect left_out(village(), typed).map(stray => (stray.line.number, stray.problem))
     == [(3, :unknown_house), (6, :second_maximum)]
 }
+
+test "a lower maximum limits a rollover, in its own round and in later ones" {
+  lowered = "month 2083-12\nward 2\n1 max 60\n"
+  expect figures([lowered + "1 0010"]).starts_with("Sita 60/60")
+  expect figures([lowered + "1 0011 confirmed"]).starts_with("Sita 0/0")
+  expect figures([lowered, "month 2084-01\nward 2\n1 0070"]).starts_with("Sita 120/120")
+  expect figures([lowered, "month 2084-01\nward 2\n1 0071"]).starts_with("Sita 0/0")
+}

@@ -15,6 +15,9 @@ pub table dial_size(digits: Digits) -> Int {
   9 => 1_000_000_000
 }
 
+// The claims below call dial_size, so a slip in its table would change what they mean.
+pub proof fn dial_has_every_number(digits: Digits) { claim dial_size(digits) == 10.power(digits) }
+
 // A number as it was typed, which may be too long for any dial.
 pub type Typed = Int where it >= 0
 
