@@ -143,10 +143,40 @@ pub fn Round.house_lines(self) -> List<(Address, Line)> {
   lines
 }
 
+// A line gives way to any of higher standing.
+spec fn standing(visit: Visit) -> Int {
+  match visit {
+    :locked => 0
+    :seen(_, true) => 2
+    else => 1
+  }
+}
+
+spec fn is_unopposed(visit: Visit, visits: [Visit]) -> Bool {
+  every other in visits { other == visit or standing(other) < standing(visit) }
+}
+
+// What the lines about one house come to.
+pub spec fn settled(visits: [Visit]) -> Visit {
+  if visits.is_empty() { return :missed }
+  winner: Visit = visits.first_where(visit => is_unopposed(visit, visits)) else :conflicting
+  hides_replacement = not account.reports_replacement(winner)
+    and any other in visits { account.reports_replacement(other) }
+  if hides_replacement { :garbled_replacement } else { winner }
+}
+
 // Settles what several lines about one house come to. Their order doesn't matter, since a second
 // number is as likely to be a neighbor's, under the wrong house, as it is to be a correction.
 pub fn combine(visits: [Visit]) -> Visit {
+  claim result == settled(visits)
   claim if result is :seen(_, _) { visits.has(result) }
+
+  // A number is used if the only other lines repeat it, or say that the door was locked.
+  claim every visit in visits {
+    if visit is :seen(_, _) and visits.all(other => other == visit or other is :locked) {
+      result == visit
+    }
+  }
 
   // A number is used only if no line of the same standing disagrees with it.
   claim if result is :seen(_, false) {
@@ -180,4 +210,12 @@ pub fn combine(visits: [Visit]) -> Visit {
   } else {
     outcome
   }
+}
+
+// Neither the order of a house's lines matters, nor how often one is repeated.
+pub proof fn order_is_ignored(typed: [Visit], retyped: [Visit]) {
+  require every visit in typed { retyped.has(visit) }
+  require every visit in retyped { typed.has(visit) }
+
+  claim combine(typed) == combine(retyped)
 }

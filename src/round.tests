@@ -48,6 +48,14 @@ test "several lines about one house come to the same thing in either order" {
   expect said("{second}\n{first}") == outcome
 }
 
+test "a line counts however many come before it" {
+  agreeing = "12 4521\n".repeat(each(2, 3, 50))
+  expect said(agreeing) == :seen(:reading(4521), false)
+  expect said("{agreeing}12 4531") == :conflicting
+  expect said("{agreeing}12 4531 confirmed") == :seen(:reading(4531), true)
+  expect said("{agreeing}12 replaced") == :garbled_replacement
+}
+
 test "a house belongs to the ward whose heading it's under" {
   round = parse("# Sita's phone\r\n२०८३ पुस\r\nवडा २ तल्लो गाउँ\r\n1 10\r\n\r\n३ नं. वडा\r\n1 20\r\n")
   expect "{round.month}" == "2083-09"
