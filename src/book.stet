@@ -1,5 +1,6 @@
 // Plays the rounds through every household's account, from the opening readings on.
 import ./account { Account, Use, Visit }
+import ./ledger { Ledger }
 import ./month { Month }
 import ./register { Household }
 import ./round { Line, Round, Stray }
@@ -34,8 +35,13 @@ fn is_open(household: Household, month: Month) -> Bool { household.opened.count 
 // a mistyped year would allow years of use. So the sorted months must run without a gap.
 fn check_sequence(households: [Household], months: [Month]) {
   claim if succeeds {
-    every at in 1..months.size { months[at].count == months[at - 1].count + 1 }
+    every at, month in months { month.count == months[0].count + at }
   }
+
+  claim succeeds
+    == (months.is_empty()
+      or ((every at in 1..months.size { months[at].count == months[at - 1].count + 1 })
+        and every household in households { months[0].count <= household.opened.count + 1 }))
 
   if households.min_by(household => household.opened.count) is some(earliest) {
     start = earliest.opened.next()
@@ -51,8 +57,26 @@ fn check_sequence(households: [Household], months: [Month]) {
   }
 }
 
+// Whether a statement gives the figures of a month that took the ledger from `before` to `after`.
+pub spec fn Statement.shows(self, before: Ledger, after: Ledger) -> Bool {
+  @use.units == after.total() - before.total()
+    and @total == after.total()
+    and @before.maximum == after.maximum
+    and match @use.basis {
+      :real(moved) => after.unread == 0
+        and moved.meter == after.meter
+        and moved.units == after.metered - before.metered
+        and @total == after.metered
+        and (not moved.is_rollover or moved.units <= after.maximum * (before.unread + 1))
+      :estimated(_) => after.unread > 0
+    }
+}
+
 fn statement(household: Household, edit account: Account, typed: Round) -> Statement {
   claim result.household == household
+  claim result.visit == ledger.visit_to(household.address, typed)
+  claim ledger.of(account) == ledger.of(old account).after_round(household.address, typed)
+  claim result.shows(ledger.of(old account), ledger.of(account))
 
   var lines = List<Line>(), visits = List<Visit>()
   if typed.entries.get(household.address) is some(entries) {
@@ -79,6 +103,23 @@ fn close_round(households: [Household], edit accounts: [Account], typed: Round) 
     == households.filter(household => household.opened.count < typed.month.count)
   claim result.month == typed.month
 
+  // Each account gets its own house's lines, once it's open.
+  claim every at, household in households {
+    before = ledger.of(old accounts[at])
+    ledger.of(accounts[at])
+      == if household.opened.count < typed.month.count {
+        before.after_round(household.address, typed)
+      } else {
+        before
+      }
+  }
+
+  claim every row in result.statements {
+    any at, household in households {
+      row.household == household and row.shows(ledger.of(old accounts[at]), ledger.of(accounts[at]))
+    }
+  }
+
   var statements = List<Statement>()
   for at, household in households {
     if is_open(household, typed.month) {
@@ -89,19 +130,84 @@ fn close_round(households: [Household], edit accounts: [Account], typed: Round) 
   Page { month: typed.month, statements }
 }
 
+// Whether there's one round for each month, from early enough for every household to the latest.
+spec fn is_unbroken(households: [Household], rounds: [Round]) -> Bool {
+  rounds.all_distinct(typed => typed.month.count)
+    and (every household in households {
+      any typed in rounds { typed.month.count <= household.opened.count + 1 }
+    })
+    and every earlier in rounds {
+      every later in rounds {
+        if earlier.month.count < later.month.count {
+          any next in rounds { next.month.count == earlier.month.count + 1 }
+        }
+      }
+    }
+}
+
 // Returns the page for the latest month. The rounds may be in any order.
 pub fn latest_page(households: [Household], take rounds: List<Round>) -> Page {
   require not rounds.is_empty()
+  claim succeeds == is_unbroken(households, old rounds)
   claim if succeeds {
     result.statements.map(each_one => each_one.household)
       == households.filter(household => household.opened.count < result.month.count)
   }
 
+  // The page is for the latest round, and no household has a month without one.
+  claim if succeeds {
+    (any typed in old rounds { typed.month == result.month })
+      and every typed in old rounds { typed.month.count <= result.month.count }
+  }
+
+  claim if succeeds {
+    every household in households {
+      every month in household.opened.count + 1..=result.month.count {
+        ledger.round_for(month, old rounds) is not none
+      }
+    }
+  }
+
+  // Each figure is what the household's own lines come to, month by month since it opened.
+  claim if succeeds {
+    every row in result.statements {
+      row.shows(
+        ledger.at_end_of(result.month.count - 1, row.household, old rounds),
+        ledger.at_end_of(result.month.count, row.household, old rounds),
+      )
+    }
+  }
+
+  spec given = rounds
   rounds.sort_by(typed => typed.month.count)
   check_sequence(households, rounds.map(typed => typed.month))
+  spec first = rounds[0].month.count
+  prove every at, typed in rounds { typed.month.count == first + at }
+  prove rounds.all_distinct(typed => typed.month.count)
+  prove given.all_distinct(typed => typed.month.count)
+  prove every at, typed in rounds { identical(ledger.round_for(first + at, given), some(typed)) }
+  prove every at in 1..rounds.size {
+    any next in given { next.month.count == first + at }
+  }
+
+  prove every earlier in given {
+    if earlier.month.count < first + rounds.size - 1 {
+      rounds[earlier.month.count + 1 - first].month.count == earlier.month.count + 1
+        and any next in given { next.month.count == earlier.month.count + 1 }
+    }
+  }
+
   var accounts = households.map(household => Account(household.meter, household.maximum))
   latest = rounds.size - 1
-  for typed in rounds[..latest] { _ = close_round(households, edit accounts, typed) }
+  for done, typed in rounds[..latest] {
+    invariant accounts.size == households.size
+    invariant every at, household in households {
+      ledger.of(accounts[at]) == ledger.at_end_of(first + done - 1, household, given)
+    }
+
+    _ = close_round(households, edit accounts, typed)
+  }
+
   close_round(households, edit accounts, rounds[latest])
 }
 

@@ -23,6 +23,11 @@ test "statements are in walking order, from the month after each opening reading
   expect figures(["month 2083-11"]) == ""
 }
 
+test "each of a house's lines reaches its account" {
+  expect figures([chait + "\n1 9990\n1 9980"]).starts_with("Sita 0/0")
+  expect figures([chait + "\n1 9990\n1 9980 confirmed"]).starts_with("Sita 30/30")
+}
+
 test "every month needs exactly one round" {
   (rounds, complaint): (List<Str>, Str) = each(
     ([baisakh], "there's no round for 2083-12."),

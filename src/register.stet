@@ -42,6 +42,8 @@ fn household(row: csv.Reader) -> Household {
 }
 
 fn read_rows(text: Str) -> List<Household> {
+  claim if succeeds { result.all_distinct(household => household.address) }
+
   var row = csv.named_reader(text, ',')
   row.rename_columns(name => unicode.name_key(name))
   for column in columns {
@@ -50,6 +52,9 @@ fn read_rows(text: Str) -> List<Household> {
 
   var households = List<Household>(), addresses = Set<Address>()
   while row.next() {
+    invariant households.all_distinct(listed => listed.address)
+    invariant every listed in households { addresses.has(listed.address) }
+
     if row.row.all(each_cell => each_cell.is_blank()) { continue }
     next = household(row)
     if not addresses.add(next.address) { fail invalid(row, "{next.address} is listed twice") }
@@ -60,6 +65,9 @@ fn read_rows(text: Str) -> List<Household> {
 }
 
 pub fn parse(text: Str) -> List<Household> {
+  // No line of a round can reach two accounts.
+  claim if succeeds { result.all_distinct(household => household.address) }
+
   read_rows(text) catch csv.ParseError(e) {
     fail Invalid { line: e.line, message: "{e.kind.message()}" }
   }

@@ -1,0 +1,91 @@
+// What each household's account has to hold after each month, going by the rounds alone. Only
+// claims use this. It's kept apart from the code that it checks, so that one slip can't change
+// both.
+import ./account { Account, Visit }
+import ./dial { Meter }
+import ./register { Address, Household }
+import ./round { Round }
+
+pub spec data Ledger {
+  maximum: Int,
+  meter: Meter,        // as of the last real reading
+  metered: Int = 0,    // all that the dials had shown by then
+  average: Int = 0,    // a month, between the last two real readings
+  unread: Int = 0,     // months since then
+  estimated: Int = 0,  // for those months together
+  awaits_replacement: Bool = false,
+}
+
+pub spec fn Ledger.total(self) -> Int { @metered + @estimated }
+
+pub spec fn of(account: Account) -> Ledger {
+  Ledger {
+    maximum: account.maximum,
+    meter: account.meter,
+    metered: account.metered,
+    average: account.monthly_average,
+    unread: account.estimates.size,
+    estimated: account.estimates.sum(),
+    awaits_replacement: account.awaits_replacement,
+  }
+}
+
+pub spec fn Ledger.after_visit(self, visit: Visit) -> Ledger {
+  months = @unread + 1
+  if visit is :seen(sighting, is_confirmed)
+      and months > 0
+      and dial.is_credible(@meter, sighting, @maximum * months, is_confirmed)
+      and not (@awaits_replacement and sighting is :reading(_)) {
+    shown = dial.dials_show(@meter, sighting)
+    meter = match sighting {
+      :reading(now) => Meter { digits: @meter.digits, shows: now }
+      :replacement(change) => Meter {
+        digits: change.digits else @meter.digits,
+        shows: change.new_now,
+      }
+    }
+
+    return Ledger { maximum: @maximum, meter, metered: @metered + shown, average: shown / months }
+  }
+
+  Ledger {
+    ..self,
+    unread: months,
+    estimated: @estimated + min(@average, @maximum),
+    awaits_replacement: @awaits_replacement or account.reports_replacement(visit),
+  }
+}
+
+// What all of a round's lines about one house come to.
+pub spec fn visit_to(address: Address, typed: Round) -> Visit {
+  entries = typed.entries.get(address) else return :missed
+  round.settled(entries.map(entry => entry.visit))
+}
+
+pub spec fn Ledger.after_round(self, address: Address, typed: Round) -> Ledger {
+  maximum: Int = if typed.declarations.get(address) is some(declared) {
+    declared.maximum
+  } else {
+    @maximum
+  }
+
+  Ledger { ..self, maximum }.after_visit(visit_to(address, typed))
+}
+
+pub spec fn round_for(month: Int, rounds: [Round]) -> Round? {
+  rounds.first_where(typed => typed.month.count == month)
+}
+
+// The household's ledger at the end of a month. Rounds are found by month, so they may be in any
+// order.
+pub spec fn at_end_of(month: Int, household: Household, rounds: [Round]) -> Ledger {
+  decreases month
+
+  if month <= household.opened.count {
+    return Ledger { maximum: household.maximum, meter: household.meter }
+  }
+
+  before = at_end_of(month - 1, household, rounds)
+  typed = round_for(month, rounds) else return before
+  before.after_round(household.address, typed)
+}
