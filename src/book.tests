@@ -65,3 +65,9 @@ test "a lower maximum limits a rollover, in its own round and in later ones" {
   expect figures([lowered, "month 2084-01\nward 2\n1 0070"]).starts_with("Sita 120/120")
   expect figures([lowered, "month 2084-01\nward 2\n1 0071"]).starts_with("Sita 0/0")
 }
+
+test "a maximum that's repeated for an unknown house is listed each time" {
+  typed = round.parse("month 2083-12\nward 1\n9 max 5\n9 max 5")
+  expect left_out(village(), typed).map(stray => (stray.line.number, stray.problem))
+    == [(3, :unknown_house), (4, :unknown_house)]
+}

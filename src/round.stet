@@ -12,7 +12,8 @@ pub data Line { number: Size, text: Text }
 pub data Entry { line: Line, visit: Visit }
 
 // A household's new maximum. Changing the register would also change months that have been billed.
-pub data Declaration { line: Line, maximum: Maximum }
+// `lines` are all those that gave it.
+pub data Declaration { maximum: Maximum, lines: List<Line> = [] }
 
 // A line that can't be tied to a household.
 pub data Stray { line: Line, problem: Problem }
@@ -96,8 +97,12 @@ const heading_needed =
 // `tokens` are what follows the house number.
 fn Round.add_house_line(edit self, address: Address, line: Line, tokens: [Token]) {
   if tokens is [:keyword(:max), :number(units)] and Maximum.of(units) is some(maximum) {
-    first = @declarations.get_or_insert(address, Declaration { line, maximum }).maximum
-    if first != maximum { @strays.push(Stray { line, problem: :second_maximum }) }
+    edit declared = @declarations.get_or_insert(address, Declaration { maximum })
+    if declared.maximum == maximum {
+      declared.lines.push(line)
+    } else {
+      @strays.push(Stray { line, problem: :second_maximum })
+    }
   } else {
     @entries.get_or_insert(address, []).push(Entry { line, visit: visit(tokens) })
   }
@@ -135,7 +140,11 @@ pub fn parse(text: Str) -> Round {
 
 // The lines that are about a house, in no particular order.
 pub fn Round.house_lines(self) -> List<(Address, Line)> {
-  var lines = @declarations.map((address, declared) => (address, declared.line))
+  var lines = List<(Address, Line)>()
+  for address, declared in @declarations {
+    for line in declared.lines { lines.push((address, line)) }
+  }
+
   for address, entries in @entries {
     for entry in entries { lines.push((address, entry.line)) }
   }
