@@ -33,6 +33,17 @@ pub data Round {
   strays: List<Stray> = [],
 }
 
+// What a line says, taken by itself.
+pub type Meaning =
+  | blank
+  | month(Month)
+  | ward(Size)
+  | visit(house: Size, visit: Visit)
+  | maximum(house: Size, maximum: Maximum)
+  | unknown
+
+pub data Understood { line: Line, meaning: Meaning }
+
 fn month_heading(tokens: [Token]) -> Month? {
   // A bare "2083-09" could be a house and its reading, so it needs the keyword.
   if tokens.first() is some(:keyword(:month)) { return month.from_tokens(tokens[1..]) }
@@ -91,51 +102,78 @@ fn house_number(tokens: [Token]) -> Size? {
   }
 }
 
+fn meaning(typed: Str) -> Meaning {
+  tokens = words.tokens(typed)
+  if tokens.is_empty() { return :blank }
+  if month_heading(tokens) is some(named) { return :month(named) }
+  if ward_heading(tokens) is some(ward) { return :ward(ward) }
+  house = house_number(tokens) else return :unknown
+  if tokens is [_, :keyword(:max), :number(units)] and Maximum.of(units) is some(maximum) {
+    return :maximum(house, maximum)
+  }
+
+  :visit(house, visit(tokens[1..]))
+}
+
+pub fn understand(text: Str) -> List<Understood> {
+  var lines = List<Understood>()
+  for index, typed in text.lines() {
+    line = Line { number: index + 1, text: unicode.trim(typed) }
+    lines.push(Understood { line, meaning: meaning(typed) })
+  }
+
+  lines
+}
+
 const heading_needed =
   "a round must begin with its month, such as \"month 2083-09\" or \"2083 Poush\""
 
-// `tokens` are what follows the house number.
-fn Round.add_house_line(edit self, address: Address, line: Line, tokens: [Token]) {
-  if tokens is [:keyword(:max), :number(units)] and Maximum.of(units) is some(maximum) {
-    edit declared = @declarations.get_or_insert(address, Declaration { maximum })
-    if declared.maximum == maximum {
-      declared.lines.push(line)
-    } else {
-      @strays.push(Stray { line, problem: :second_maximum })
-    }
+fn month_of(lines: [Understood]) -> Month {
+  first = lines.first_where(next => next.meaning is not :blank)
+    else fail Invalid { line: 1, message: heading_needed }
+  :month(named) = first.meaning
+    else fail Invalid { line: first.line.number, message: heading_needed }
+  if lines.first_where(next => next.meaning is :month(other) and other != named) is some(second) {
+    fail Invalid { line: second.line.number, message: "each month needs a file of its own" }
+  }
+
+  named
+}
+
+fn Round.declare(edit self, address: Address, line: Line, maximum: Maximum) {
+  edit declared = @declarations.get_or_insert(address, Declaration { maximum })
+  if declared.maximum == maximum {
+    declared.lines.push(line)
   } else {
-    @entries.get_or_insert(address, []).push(Entry { line, visit: visit(tokens) })
+    @strays.push(Stray { line, problem: :second_maximum })
   }
 }
 
 pub fn parse(text: Str) -> Round {
-  var started: Round? = none, ward: Size? = none
-  for index, typed in text.lines() {
-    tokens = words.tokens(typed)
-    if tokens.is_empty() { continue }
-    line = Line { number: index + 1, text: unicode.trim(typed) }
-    heading = month_heading(tokens)
-    if started is none and heading is some(month) { started = Round { month } }
-    edit round = started else fail Invalid { line: line.number, message: heading_needed }
-    if heading is some(named) {
-      if named != round.month {
-        fail Invalid { line: line.number, message: "each month needs a file of its own" }
+  lines = understand(text)
+  var round = Round { month: month_of(lines) }, ward: Size? = none
+  for next in lines {
+    line = next.line
+    match (next.meaning, ward) {
+      (:blank | :month(_), _) => {}
+      (:ward(number), _) => ward = number
+      (:visit(house, said), some(current)) => {
+        address = Address { ward: current, house }
+        round.entries.get_or_insert(address, []).push(Entry { line, visit: said })
       }
-    } else if ward_heading(tokens) is some(number) {
-      ward = number
-    } else if house_number(tokens) is some(house) {
-      match ward {
-        some(current) => round.add_house_line(Address { ward: current, house }, line, tokens[1..])
-        none => round.strays.push(Stray { line, problem: :no_ward })
+      (:maximum(house, maximum), some(current)) => {
+        round.declare(Address { ward: current, house }, line, maximum)
       }
-    } else {
-      // It may be a mistyped heading, so the lines below it may belong to another ward.
-      ward = none
-      round.strays.push(Stray { line, problem: :not_understood })
+      (:visit(_, _) | :maximum(_, _), none) => round.strays.push(Stray { line, problem: :no_ward })
+      (:unknown, _) => {
+        // It may be a mistyped heading, so the lines below it may belong to another ward.
+        ward = none
+        round.strays.push(Stray { line, problem: :not_understood })
+      }
     }
   }
 
-  started else fail Invalid { line: 1, message: heading_needed }
+  round
 }
 
 // The lines that are about a house, in no particular order.
