@@ -3,6 +3,7 @@ import unicode
 import ./account { Maximum, Visit }
 import ./dial { Digits, Replacement }
 import ./month { Month }
+import ./placing
 import ./register { Address, Invalid }
 import ./words { Token }
 
@@ -116,6 +117,11 @@ fn meaning(typed: Str) -> Meaning {
 }
 
 pub fn understand(text: Str) -> List<Understood> {
+  claim result.size == text.lines().size
+  claim every at, next in result {
+    next.line.number == at + 1 and next.meaning == meaning(text.lines()[at])
+  }
+
   var lines = List<Understood>()
   for index, typed in text.lines() {
     line = Line { number: index + 1, text: unicode.trim(typed) }
@@ -129,6 +135,17 @@ const heading_needed =
   "a round must begin with its month, such as \"month 2083-09\" or \"2083 Poush\""
 
 fn month_of(lines: [Understood]) -> Month {
+  // A round is refused unless it begins with a month, and names no other.
+  claim succeeds
+    == (lines.first_where(next => next.meaning is not :blank)?.meaning is some(:month(named))
+      and every next in lines {
+        if next.meaning is :month(other) { other == named }
+      })
+
+  claim if succeeds {
+    any next in lines { next.meaning == :month(result) }
+  }
+
   first = lines.first_where(next => next.meaning is not :blank)
     else fail Invalid { line: 1, message: heading_needed }
   :month(named) = first.meaning
@@ -150,9 +167,27 @@ fn Round.declare(edit self, address: Address, line: Line, maximum: Maximum) {
 }
 
 pub fn parse(text: Str) -> Round {
+  spec all = understand(text)
+  claim succeeds == (month_of(all) succeeds)
+  claim if succeeds { result.month == month_of(all) }
+
+  // A house gets every line about it that's under its ward's heading, and no other.
+  claim if succeeds { placing.has_own_lines(result, all.size, all) }
+
+  // No line is dropped in silence, or left out without cause.
+  claim if succeeds { result.strays == placing.strays_in(all.size, all) }
+  claim if succeeds {
+    every at in 0..all.size { placing.is_placed(at, all, result) }
+  }
+
   lines = understand(text)
   var round = Round { month: month_of(lines) }, ward: Size? = none
-  for next in lines {
+  for at, next in lines {
+    invariant ward == placing.ward_over(at, lines)
+    invariant placing.has_own_lines(round, at, lines)
+    invariant round.strays == placing.strays_in(at, lines)
+    invariant every earlier in 0..at { placing.is_placed(earlier, lines, round) }
+
     line = next.line
     match (next.meaning, ward) {
       (:blank | :month(_), _) => {}
