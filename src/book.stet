@@ -2,7 +2,8 @@
 import ./account { Account, Use, Visit }
 import ./ledger { Ledger }
 import ./month { Month }
-import ./register { Household }
+import ./placing
+import ./register { Address, Household }
 import ./round { Line, Round, Stray }
 
 // One household's month.
@@ -211,11 +212,53 @@ pub fn latest_page(households: [Household], take rounds: List<Round>) -> Page {
   close_round(households, edit accounts, rounds[latest])
 }
 
+spec fn has_account(address: Address, month: Month, households: [Household]) -> Bool {
+  any household in households {
+    household.address == address and household.opened.count < month.count
+  }
+}
+
+spec fn lacks_account(line: Line, typed: Round, households: [Household]) -> Bool {
+  any address: Address {
+    placing.is_filed(line, address, typed) and not has_account(address, typed.month, households)
+  }
+}
+
 // Every line of the round that reaches no account, in the order typed.
 pub fn left_out(households: [Household], typed: Round) -> List<Stray> {
+  proved require households.all_distinct(household => household.address)
+  claim every stray in typed.strays { result.has(stray) }
+  claim every address: Address {
+    every line: Line {
+      if placing.is_filed(line, address, typed)
+          and not has_account(address, typed.month, households) {
+        placing.is_named(line, result)
+      }
+    }
+  }
+
+  // A line that does reach an account isn't named.
+  claim every stray in result {
+    typed.strays.has(stray) or lacks_account(stray.line, typed, households)
+  }
+
   is_open_at = Map.of(households, household => (household.address, is_open(household, typed.month)))
+  prove every address: Address {
+    (is_open_at.get(address) == true) == has_account(address, typed.month, households)
+  }
+
   var strays = copy typed.strays
-  for (address, line) in typed.house_lines() {
+  house_lines = typed.house_lines()
+  for at, (address, line) in house_lines {
+    invariant every stray in typed.strays { strays.has(stray) }
+    invariant every pair in house_lines[..at] {
+      is_open_at.get(pair.0) == true or placing.is_named(pair.1, strays)
+    }
+
+    invariant every stray in strays {
+      typed.strays.has(stray) or lacks_account(stray.line, typed, households)
+    }
+
     problem: round.Problem = match is_open_at.get(address) {
       some(true) => continue
       some(false) => :not_open_yet
@@ -227,4 +270,22 @@ pub fn left_out(households: [Household], typed: Round) -> List<Stray> {
 
   strays.sort_by(stray => stray.line.number)
   strays
+}
+
+// Each typed line is blank or a heading, or is named as left out, or is filed for an open household
+// of the ward whose heading it's under.
+pub proof fn no_line_is_lost(households: [Household], text: Str) {
+  require households.all_distinct(household => household.address)
+
+  claim if round.parse(text) returns typed
+      and round.understand(text) returns lines
+      and left_out(households, typed) returns strays {
+    every at, next in lines {
+      next.meaning is :blank | :month(_) | :ward(_)
+        or placing.is_named(next.line, strays)
+        or (placing.address_at(at, lines) is some(address)
+          and placing.is_filed(next.line, address, typed)
+          and has_account(address, typed.month, households))
+    }
+  }
 }

@@ -41,6 +41,8 @@ fn warn(message: Str) { Log.line("meterbook: {system.unquoted_line(message)}") }
 // Names each line that the latest round leaves out, and returns whether there were any. Earlier
 // rounds have been billed and can't always be mended, so each of those only gets a count.
 fn warn_of_strays(households: [Household], files: [cli.File], rounds: [Round]) -> Bool {
+  proved require households.all_distinct(household => household.address)
+
   latest = rounds.find_max_by(typed => typed.month.count)
   var has_strays = false
   for at, typed in rounds {

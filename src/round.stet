@@ -213,13 +213,36 @@ pub fn parse(text: Str) -> Round {
 
 // The lines that are about a house, in no particular order.
 pub fn Round.house_lines(self) -> List<(Address, Line)> {
+  claim every pair in result { placing.is_filed(pair.1, pair.0, self) }
+  claim every address, declared in @declarations {
+    every line in declared.lines { result.has((address, line)) }
+  }
+
+  claim every address, entries in @entries {
+    every entry in entries { result.has((address, entry.line)) }
+  }
+
   var lines = List<(Address, Line)>()
   for address, declared in @declarations {
-    for line in declared.lines { lines.push((address, line)) }
+    invariant every pair in lines { placing.is_filed(pair.1, pair.0, self) }
+    invariant every done, given in @declarations {
+      _rest.has(done) or every line in given.lines { lines.has((done, line)) }
+    }
+
+    lines.append(declared.lines.map(line => (address, line)))
   }
 
   for address, entries in @entries {
-    for entry in entries { lines.push((address, entry.line)) }
+    invariant every pair in lines { placing.is_filed(pair.1, pair.0, self) }
+    invariant every done, given in @declarations {
+      every line in given.lines { lines.has((done, line)) }
+    }
+
+    invariant every done, given in @entries {
+      _rest.has(done) or every entry in given { lines.has((done, entry.line)) }
+    }
+
+    lines.append(entries.map(entry => (address, entry.line)))
   }
 
   lines
