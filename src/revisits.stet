@@ -80,19 +80,41 @@ fn details(row: Statement, reason: Reason) -> List<Text> {
   lines
 }
 
-pub fn list(page: Page) -> Text {
-  var body = "", ward: Size? = none
-  for row in page.statements {
-    :estimated(reason) = row.use.basis else continue
-    address = row.household.address
+// A house to visit again.
+data Stop { row: Statement, reason: Reason, has_heading: Bool }
 
-    // A ward's heading is repeated if the path leaves the ward and comes back.
-    if ward != address.ward { body.add("\nWard {address.ward}\n") }
-    ward = address.ward
-    body.add("  House {address.house}, {printf.replace_control_chars(row.household.name)}\n")
-    for line in details(row, reason) { body.add("    {line}\n") }
+fn stops(page: Page) -> List<Stop> {
+  // Every household without a real reading is listed once, in the page's order, and no other is.
+  claim result.map(stop => stop.row) == page.statements.filter(row => row.use.basis is not :real(_))
+  claim every stop in result { stop.row.use.basis == :estimated(stop.reason) }
+
+  // A ward's heading is repeated if the path leaves the ward and comes back.
+  claim every at, stop in result {
+    stop.has_heading
+      == (at == 0 or result[at - 1].row.household.address.ward != stop.row.household.address.ward)
   }
 
-  if body.is_empty() { return "No meter needs another visit for {page.month}.\n" }
+  var found = List<Stop>()
+  for row in page.statements {
+    :estimated(reason) = row.use.basis else continue
+    has_heading = found.last()?.row.household.address.ward != row.household.address.ward
+    found.push(Stop { row, reason, has_heading })
+  }
+
+  found
+}
+
+fn Stop.paragraph(self) -> Text {
+  address = @row.household.address
+  var text: Text = if @has_heading { "\nWard {address.ward}\n" } else { "" }
+  text.add("  House {address.house}, {printf.replace_control_chars(@row.household.name)}\n")
+  for line in details(@row, @reason) { text.add("    {line}\n") }
+  text
+}
+
+pub fn list(page: Page) -> Text {
+  listed = stops(page)
+  if listed.is_empty() { return "No meter needs another visit for {page.month}.\n" }
+  body = listed.map(stop => stop.paragraph()).join("")
   "Visit again for {page.month}, in walking order\n{body}"
 }
