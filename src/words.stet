@@ -49,14 +49,55 @@ fn kind_at(chars: [Char], at: Size) -> Kind {
   :letter
 }
 
+spec fn is_numeral(chars: [Char]) -> Bool {
+  every c in chars { c is '0'..='9' | '०'..='९' }
+}
+
+spec fn in_western(c: Char) -> Int {
+  if c is '०'..='९' { Int(c) - 0x966 + 0x30 } else { Int(c) }
+}
+
+spec fn value_of(chars: [Char]) -> Int {
+  claim if is_numeral(chars) { result >= 0 }
+
+  last = chars.last() else return 0
+  value_of(chars[..chars.size - 1]) * 10 + in_western(last) - 0x30
+}
+
 // Returns none for a decimal, or a number that's too large to hold.
 fn whole_number(chars: [Char]) -> Size? {
+  claim (result is not none) == (is_numeral(chars) and value_of(chars) <= 1 << 56)
+  claim if result is some(value) { value == value_of(chars) }
+
   var value: Size = 0
-  for c in chars { value = try Size.of(value * 10 + try digit_value(c)) }
+  for at, c in chars {
+    invariant is_numeral(chars[..at]) and value == value_of(chars[..at])
+
+    proof grows(chars, at + 1)
+    value = try Size.of(value * 10 + try digit_value(c))
+  }
+
   value
 }
 
+// More digits can't make a number smaller.
+proof fn grows(chars: [Char], count: Int) {
+  require 0 <= count <= chars.size
+  claim if is_numeral(chars) { value_of(chars[..count]) <= value_of(chars) }
+}
+
+// Changing the script of any of a number's digits doesn't change how it's read.
+pub proof fn script_is_ignored(typed: [Char], retyped: [Char]) {
+  require typed.size == retyped.size
+  require every at in 0..typed.size { in_western(typed[at]) == in_western(retyped[at]) }
+
+  claim value_of(typed) == value_of(retyped)
+  claim whole_number(typed) == whole_number(retyped)
+}
+
 fn token(chars: [Char]) -> Token? {
+  claim every value: Size { (result == :number(value)) == (whole_number(chars) == value) }
+
   if whole_number(chars) is some(value) { return :number(value) }
   var typed = ""
   for c in chars { typed.push_char(c) }
@@ -81,6 +122,9 @@ pub fn tokens(line: Str) -> List<Token> {
 
 // Reads text that's just one number.
 pub fn number(text: Str) -> Size? {
+  spec trimmed = unicode.trim(text).char_list()
+  claim result == if trimmed.is_empty() { none } else { whole_number(trimmed) }
+
   chars = unicode.trim(text).char_list()
   if chars.is_empty() { none } else { whole_number(chars) }
 }

@@ -9,6 +9,35 @@ test "a number reads the same whichever script each digit is in" (value: u32, sc
   expect number(" {typed} ") == value
 }
 
+type Piece = digit(Digit, is_devanagari: Bool) | point | space | dash | letter
+type Digit = Int where 0 <= it <= 9
+
+test "a line splits into the same numbers whichever script each digit is in" (pieces: List<Piece>) {
+  var western = "", mixed = ""
+  for piece in pieces {
+    (plain, typed): (Char, Char) = match piece {
+      :digit(value, is_devanagari) => {
+        digit = "0123456789".char_list()[value]
+        (digit, if is_devanagari { "०१२३४५६७८९".char_list()[value] } else { digit })
+      }
+      :point => ('.', '.')
+      :space => (' ', ' ')
+      :dash => ('-', '-')
+      :letter => ('क', 'क')
+    }
+
+    western.push_char(plain)
+    mixed.push_char(typed)
+  }
+
+  expect numbers_in(mixed) == numbers_in(western)
+}
+
+// A word, such as a decimal, is none.
+fn numbers_in(line: Str) -> List<Size?> {
+  tokens(line).map(found => if found is :number(value) { some(value) } else { none })
+}
+
 test "punctuation and spaces separate numbers" {
   line =
     each("12 0451", "12: 451", "१२-४५१।", "12. 451", "12,451", "\t12\u{a0}451 # a dog, 3 goats")
