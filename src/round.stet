@@ -97,7 +97,7 @@ fn visit(tokens: [Token]) -> Visit {
 
 fn house_number(tokens: [Token]) -> Size? {
   match tokens {
-    [:number(_), :keyword(:ward), ..] => none
+    [:number(_), second, ..] if words.may_mean_ward(second) => none
     [:number(house), ..] => house
     else => none
   }
@@ -113,7 +113,11 @@ fn meaning(typed: Str) -> Meaning {
     return :maximum(house, maximum)
   }
 
-  :visit(house, visit(tokens[1..]))
+  // A heading such as "2 lower ward" would otherwise pass for house 2's line, and the lines below
+  // it would go to the ward before.
+  said = visit(tokens[1..])
+  if said is :garbled and tokens.any(token => words.may_mean_ward(token)) { return :unknown }
+  :visit(house, said)
 }
 
 pub fn understand(text: Str) -> List<Understood> {

@@ -69,11 +69,33 @@ test "a ward's name may contain a keyword" {
 }
 
 test "lines under a mistyped heading don't go to the ward before it" {
-  heading = each("wrad 2", "ward", "ward 2 3", "2 ward lower", "ward two")
+  heading = each(
+    "wrad 2",
+    "ward",
+    "ward 2 3",
+    "2 ward lower",
+    "ward two",
+    "2 wrad",
+    "2 wad",
+    "2 waard",
+    "2 wart",
+    "2 lower ward",
+    "7 110 ward 2",
+    "२ नं. बडा",
+    "२ नं. वाडा",
+    "२ नं. वडामा",
+    "२ नं. तल्लो वडा",
+    "२ नं. बडा नयाँ बस्ती",
+  )
   round = parse("month 2083-09\n5 5\nward 1\n{heading}\n1 10\nward 3\n1 20")
   expect round.entries.keys() == [Address { ward: 3, house: 1 }]
   expect round.strays.map(stray => (stray.line.number, stray.problem))
     == [(2, :no_ward), (4, :not_understood), (5, :no_ward)]
+}
+
+test "a house's remark isn't taken for a heading" {
+  remark = each("hard to read", "was away", "bad dial", "wire cut", "बाटो छैन", "locked, in ward 5")
+  expect said("11 {remark}\n12 4521") == :seen(:reading(4521), false)
 }
 
 expect parse(each("", "ward 1\n1 10", "2083-09", "month 2083-13")) fails Invalid { line: 1, .. }

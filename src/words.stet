@@ -16,6 +16,33 @@ table keyword(word: Str) -> Keyword? {
   else                                      => none
 }
 
+// Whether the words differ by at most one letter that's wrong, added, left out or swapped.
+fn is_one_slip_from(typed: Str, meant: Str) -> Bool {
+  var ours = typed.char_list(), theirs = meant.char_list()
+  for _ in 0..2 {
+    while not ours.is_empty() and ours.last() == theirs.last() {
+      _ = ours.pop()
+      _ = theirs.pop()
+    }
+
+    ours.reverse()
+    theirs.reverse()
+  }
+
+  max(ours.size, theirs.size) <= 1 or (ours.size == 2 and ours.reversed() == theirs)
+}
+
+// Whether this is the word for a ward, even with an ending or a slip. The first letter has to be
+// right, or "hard" and "yard" would count, though ब is often typed for व.
+pub fn may_mean_ward(found: Token) -> Bool {
+  :word(typed) = found else return found is :keyword(:ward)
+  word = typed.replace("ब", "व")
+  ["ward", "wada", "वडा", "वार्ड"].any(
+    meant => word.starts_with(meant)
+      or (word.char_list().first() == meant.char_list().first() and is_one_slip_from(word, meant))
+  )
+}
+
 // These add nothing to a line, as in "ward no. 3".
 fn is_filler(word: Str) -> Bool {
   word is "no" | "house" | "meter" | "नं" | "नम्बर" | "घर" | "मिटर"
