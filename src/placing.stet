@@ -58,7 +58,7 @@ pub spec fn strays_in(end: Int, lines: [Understood]) -> [Stray] {
   last = lines.get(end - 1) else return []
   earlier = strays_in(end - 1, lines)
   problem: round.Problem = match (last.meaning, address_at(end - 1, lines)) {
-    (:unknown, _) => :not_understood
+    (:unknown | :only_fillers, _) => :not_understood
     (:visit(_, _) | :maximum(_, _), none) => :no_ward
     (:maximum(_, maximum), some(address)) if maximum_for(address, end, lines) != maximum =>
       :second_maximum

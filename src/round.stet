@@ -37,6 +37,7 @@ pub data Round {
 // What a line says, taken by itself.
 pub type Meaning =
   | blank
+  | only_fillers  // as in "house #7 4521", whose numbers are in a comment
   | month(Month)
   | ward(Size)
   | visit(house: Size, visit: Visit)
@@ -105,7 +106,10 @@ fn house_number(tokens: [Token]) -> Size? {
 
 fn meaning(typed: Str) -> Meaning {
   tokens = words.tokens(typed)
-  if tokens.is_empty() { return :blank }
+  if tokens.is_empty() {
+    return if words.is_blank(typed) { :blank } else { :only_fillers }
+  }
+
   if month_heading(tokens) is some(named) { return :month(named) }
   if ward_heading(tokens) is some(ward) { return :ward(ward) }
   house = house_number(tokens) else return :unknown
@@ -141,7 +145,8 @@ const heading_needed =
 fn month_of(lines: [Understood]) -> Month {
   // A round is refused unless it begins with a month, and names no other.
   claim succeeds
-    == (lines.first_where(next => next.meaning is not :blank)?.meaning is some(:month(named))
+    == (lines.first_where(next => next.meaning is not :blank | :only_fillers)?.meaning
+        is some(:month(named))
       and every next in lines {
         if next.meaning is :month(other) { other == named }
       })
@@ -150,7 +155,7 @@ fn month_of(lines: [Understood]) -> Month {
     any next in lines { next.meaning == :month(result) }
   }
 
-  first = lines.first_where(next => next.meaning is not :blank)
+  first = lines.first_where(next => next.meaning is not :blank | :only_fillers)
     else fail Invalid { line: 1, message: heading_needed }
   :month(named) = first.meaning
     else fail Invalid { line: first.line.number, message: heading_needed }
@@ -204,6 +209,7 @@ pub fn parse(text: Str) -> Round {
         round.declare(Address { ward: current, house }, line, maximum)
       }
       (:visit(_, _) | :maximum(_, _), none) => round.strays.push(Stray { line, problem: :no_ward })
+      (:only_fillers, _) => round.strays.push(Stray { line, problem: :not_understood })
       (:unknown, _) => {
         // It may be a mistyped heading, so the lines below it may belong to another ward.
         ward = none

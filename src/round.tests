@@ -93,6 +93,15 @@ test "lines under a mistyped heading don't go to the ward before it" {
     == [(2, :no_ward), (4, :not_understood), (5, :no_ward)]
 }
 
+test "a line with only words such as \"house\" is named, and doesn't end its ward" {
+  line = each("house #7 4521", "घर नं. #७ ४५२१", "no meter")
+  round = parse("month 2083-09\nward 1\n{line}\n--- # a rule\n1 10")
+  expect round.entries.keys() == [Address { ward: 1, house: 1 }]
+  expect round.strays.map(stray => (stray.line.number, stray.problem)) == [(3, :not_understood)]
+}
+
+expect parse("meter\nmonth 2083-09").strays.size == 1
+
 test "a house's remark isn't taken for a heading" {
   remark = each("hard to read", "was away", "bad dial", "wire cut", "बाटो छैन", "locked, in ward 5")
   expect said("11 {remark}\n12 4521") == :seen(:reading(4521), false)

@@ -134,8 +134,22 @@ fn token(chars: [Char]) -> Token? {
 }
 
 // Leaves out a comment after #, and the invisible marks that phone keyboards add.
+fn chars_to_read(line: Str) -> List<Char> {
+  line.cut('#').0.char_list().filter(c => not unicode.is_default_ignorable(c))
+}
+
+// Whether a line has only spaces, punctuation and a comment.
+pub fn is_blank(line: Str) -> Bool {
+  chars = chars_to_read(line)
+  for at in 0..chars.size {
+    if kind_at(chars, at) is not :separator { return false }
+  }
+
+  true
+}
+
 pub fn tokens(line: Str) -> List<Token> {
-  chars = line.cut('#').0.char_list().filter(c => not unicode.is_default_ignorable(c))
+  chars = chars_to_read(line)
   var found = List<Token>(), start: Size = 0
   for at in 0..chars.size {
     kind = kind_at(chars, at)
