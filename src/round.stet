@@ -124,14 +124,21 @@ fn meaning(typed: Str) -> Meaning {
   :visit(house, said)
 }
 
+// Some phones end a line in other ways. The line below would then be lost in this one's note.
+fn typed_lines(text: Str) -> List<Text> {
+  var plain = text.replace("\r\n", "\n")
+  for ending in ["\r", "\u{2028}", "\u{2029}"] { plain = plain.replace(ending, "\n") }
+  plain.lines().map(line => Text(line))
+}
+
 pub fn understand(text: Str) -> List<Understood> {
-  claim result.size == text.lines().size
+  claim result.size == typed_lines(text).size
   claim every at, next in result {
-    next.line.number == at + 1 and next.meaning == meaning(text.lines()[at])
+    next.line.number == at + 1 and next.meaning == meaning(typed_lines(text)[at])
   }
 
   var lines = List<Understood>()
-  for index, typed in text.lines() {
+  for index, typed in typed_lines(text) {
     line = Line { number: index + 1, text: unicode.trim(typed) }
     lines.push(Understood { line, meaning: meaning(typed) })
   }

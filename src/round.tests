@@ -63,6 +63,13 @@ test "a house belongs to the ward whose heading it's under" {
   expect round.strays.is_empty()
 }
 
+test "a heading isn't lost in the line above, however that ends" {
+  ending = each("\n", "\r\n", "\r", "\u{2028}", "\u{2029}")
+  round = parse("month 2083-09\nward 1\n1 locked{each("", " # dog")}{ending}ward 2\n1 10")
+  expect round.entries.map((address, entries) => (address.ward, entries[0].line.number))
+    == [(1, 3), (2, 5)]
+}
+
 test "a ward's name may contain a keyword" {
   round = parse("month 2083-09\nवडा ४ नयाँ बस्ती\n1 10")
   expect round.entries.keys() == [Address { ward: 4, house: 1 }]
