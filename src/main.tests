@@ -378,3 +378,83 @@ test "a busy village gets the figures and the visits that its true use calls for
     }
   })
 }
+
+type Small = Int where 1 <= it <= 3
+type BadHeading = word_first | number_first | two_numbers
+
+type TypedLine =
+  | heading(ward: Small, is_number_first: Bool)
+  | bad_heading(ward: Small, BadHeading)
+  | reading(house: Small)
+  | locked(house: Small)
+  | garbled(house: Small)
+  | maximum(house: Small, units: Small)
+  | fillers(house: Small)
+  | note
+  | month_again
+
+type TypedLines = List<(TypedLine, Bool)> where it.size <= 30
+
+// A reading is far over the maximum, so that the list to visit again quotes it.
+fn TypedLine.typed(self) -> Text {
+  match self {
+    :heading(ward, false) => "ward {ward}"
+    :heading(ward, true) => "{ward} ward"
+    :bad_heading(ward, :word_first) => "wrad {ward}"
+    :bad_heading(ward, :number_first) => "{ward} wrad"
+    :bad_heading(ward, :two_numbers) => "ward {ward} 1"
+    :reading(house) => "{house} 5000"
+    :locked(house) => "{house} locked"
+    :garbled(house) => "{house} 5o0"
+    :maximum(house, units) => "{house} max {units}"
+    :fillers(house) => "house #{house} 5000"
+    :note => "# tea"
+    :month_again => "2083 Jeth"
+  }
+}
+
+test "each line is quoted under its own house, sets its maximum, or is named as left out" (
+  lines: TypedLines,
+) with scenarios {
+  with_sample(() => {
+    // Ward 2's house 2 isn't open yet, and there's no ward 3 or house 3.
+    open = [(2, 1), (1, 2), (1, 1)]
+    rows = open.map(((ward, house)) => "{ward},{house},A,4,9,2083-1,0\n").join("")
+    write_file("homes", "ward,house,name,digits,max,opened,reading\n{rows}2,2,A,4,9,2083-2,0")
+    var text = "month 2083-2\n", ward = 0, left_out = List<Text>()
+    var quoted = open.map(address => "House {address.1}, A"), maximums = [9, 9, 9]
+    for at, (line, is_devanagari) in lines {
+      typed: Text = if is_devanagari { in_devanagari(line.typed()) } else { line.typed() }
+      text.add("{typed}\n")
+      match line {
+        :note | :month_again => continue
+        :heading(number, _) => {
+          ward = number
+          continue
+        }
+        :bad_heading(_, _) => ward = 0
+        :fillers(_) => {}
+        :reading(house) | :locked(house) | :garbled(house) => if open.find((ward, house))
+            is some(index) {
+          quoted[index].add("|Line {at + 2}: {typed}")
+          continue
+        }
+        :maximum(house, units) => if open.find((ward, house)) is some(index) {
+          if maximums[index] == 9 { maximums[index] = units }
+          if maximums[index] == units { continue }
+        }
+      }
+
+      left_out.push("meterbook: round:{at + 2}: left out \"{typed}\"")
+    }
+
+    write_file("round", text)
+    outcome = run_command("homes round")
+    expect outcome.exit_code == if left_out.is_empty() { 0 } else { 1 }
+    expect outcome.stderr.lines().map(line => Text(line.cut_last(':').0)) == left_out
+    printed = outcome.stdout.lines().map(line => line.trim())
+    expect printed[3..6].map(row => row.words().list()[4].to_int() else 0) == maximums
+    expect printed.filter(line => line.starts_with("House") or line.starts_with("Line")).join("|")
+      == quoted.join("|")
+  })
+}
