@@ -182,26 +182,19 @@ pub fn latest_page(households: [Household], take rounds: List<Round>) -> Page {
   spec given = rounds
   rounds.sort_by(typed => typed.month.count)
   check_sequence(households, rounds.map(typed => typed.month))
+
+  // The sorted rounds are one a month, so the ledger's search by month finds the same ones.
   spec first = rounds[0].month.count
   prove every at, typed in rounds { typed.month.count == first + at }
-  prove rounds.all_distinct(typed => typed.month.count)
   prove given.all_distinct(typed => typed.month.count)
   prove every at, typed in rounds { identical(ledger.round_for(first + at, given), some(typed)) }
   prove every at in 1..rounds.size {
     any next in given { next.month.count == first + at }
   }
 
-  prove every earlier in given {
-    if earlier.month.count < first + rounds.size - 1 {
-      rounds[earlier.month.count + 1 - first].month.count == earlier.month.count + 1
-        and any next in given { next.month.count == earlier.month.count + 1 }
-    }
-  }
-
   var accounts = households.map(household => Account(household.meter, household.maximum))
   latest = rounds.size - 1
   for done, typed in rounds[..latest] {
-    invariant accounts.size == households.size
     invariant every at, household in households {
       ledger.of(accounts[at]) == ledger.at_end_of(first + done - 1, household, given)
     }
@@ -250,7 +243,6 @@ pub fn left_out(households: [Household], typed: Round) -> List<Stray> {
   var strays = copy typed.strays
   house_lines = typed.house_lines()
   for at, (address, line) in house_lines {
-    invariant every stray in typed.strays { strays.has(stray) }
     invariant every pair in house_lines[..at] {
       is_open_at.get(pair.0) == true or placing.is_named(pair.1, strays)
     }

@@ -52,7 +52,6 @@ fn read_rows(text: Str) -> List<Household> {
 
   var households = List<Household>(), addresses = Set<Address>()
   while row.next() {
-    invariant households.all_distinct(listed => listed.address)
     invariant every listed in households { addresses.has(listed.address) }
 
     if row.row.all(each_cell => each_cell.is_blank()) { continue }

@@ -241,26 +241,10 @@ pub fn Round.house_lines(self) -> List<(Address, Line)> {
 
   var lines = List<(Address, Line)>()
   for address, declared in @declarations {
-    invariant every pair in lines { placing.is_filed(pair.1, pair.0, self) }
-    invariant every done, given in @declarations {
-      _rest.has(done) or every line in given.lines { lines.has((done, line)) }
-    }
-
     lines.append(declared.lines.map(line => (address, line)))
   }
 
-  for address, entries in @entries {
-    invariant every pair in lines { placing.is_filed(pair.1, pair.0, self) }
-    invariant every done, given in @declarations {
-      every line in given.lines { lines.has((done, line)) }
-    }
-
-    invariant every done, given in @entries {
-      _rest.has(done) or every entry in given { lines.has((done, entry.line)) }
-    }
-
-    lines.append(entries.map(entry => (address, entry.line)))
-  }
+  for address, entries in @entries { lines.append(entries.map(entry => (address, entry.line))) }
 
   lines
 }

@@ -100,17 +100,10 @@ fn whole_number(chars: [Char]) -> Size? {
   for at, c in chars {
     invariant is_numeral(chars[..at]) and value == value_of(chars[..at])
 
-    proof grows(chars, at + 1)
     value = try Size.of(value * 10 + try digit_value(c))
   }
 
   value
-}
-
-// More digits can't make a number smaller.
-proof fn grows(chars: [Char], count: Int) {
-  require 0 <= count <= chars.size
-  claim if is_numeral(chars) { value_of(chars[..count]) <= value_of(chars) }
 }
 
 // Changing the script of any of a number's digits doesn't change how it's read.
