@@ -125,20 +125,22 @@ fn meaning(typed: Str) -> Meaning {
 }
 
 // Some phones end a line in other ways. The line below would then be lost in this one's note.
-fn typed_lines(text: Str) -> List<Text> {
+fn with_plain_endings(text: Str) -> Text {
   var plain = text.replace("\r\n", "\n")
   for ending in ["\r", "\u{2028}", "\u{2029}"] { plain = plain.replace(ending, "\n") }
-  plain.lines().map(line => Text(line))
+  plain
 }
 
 pub fn understand(text: Str) -> List<Understood> {
-  claim result.size == typed_lines(text).size
+  spec all = with_plain_endings(text).lines()
+  claim result.size == all.size
   claim every at, next in result {
-    next.line.number == at + 1 and next.meaning == meaning(typed_lines(text)[at])
+    next.line.number == at + 1 and next.meaning == meaning(all[at])
   }
 
+  plain = with_plain_endings(text)
   var lines = List<Understood>()
-  for index, typed in typed_lines(text) {
+  for index, typed in plain.lines() {
     line = Line { number: index + 1, text: unicode.trim(typed) }
     lines.push(Understood { line, meaning: meaning(typed) })
   }
