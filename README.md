@@ -70,21 +70,45 @@ If an old meter's dial is dead, give its last real reading as its end.
 
 ## What's proved, and what's only tested
 
-Proved, for any account and any visit, once the typed line has been understood:
+The proofs start from the register's households and from what each typed line was understood to say.
+They end at the figures and the two lists, before these are laid out as text. Proved, for any number
+of households, lines and months:
 
-- A real reading and the estimates since the last one total exactly what the dials show, across
-  rollovers and replacements.
-- A rollover is accepted only if its use fits the maximum for the months that it covers, whether or
-  not it's confirmed. A reading that fits the dial and the maximum is accepted, unless it's an
-  unconfirmed rollover of more than half the dial, or a replacement is unsettled.
-- A doubted number doesn't affect that month's use, or the reading that later ones start from.
-- After a replacement is reported and not believed, no plain reading counts until one is believed.
-- Each household whose opening month has passed gets one figure, in the register's order.
+- **Lines.** Each line is blank or a heading, or reaches an open household in the ward whose heading
+  it's under, or is among the lines left out. A house gets all of its own lines and no others, and no
+  address is in the register twice.
+- **Several lines about one house.** Neither their order matters, nor how often one is repeated. A
+  number is used if every other line repeats it or gives way to it, and not otherwise. A report of a
+  replacement never gives way to a plain reading.
+- **Months.** Each household whose opening month has passed gets one figure, in the register's order.
+  It's what that house's lines come to, month by month since it opened, whatever order the rounds are
+  given in. The sequence of rounds is refused exactly when a month is missing or repeated.
+- **Use.** A real reading and the estimates since the last one total exactly what the dials show,
+  across rollovers and replacements.
+- **Rollovers.** One is accepted only if its use fits the maximum in force, whether that was raised or
+  lowered, for the months that it covers. Confirming it makes no difference to that. A reading that
+  fits the dial and the maximum is accepted, unless it's an unconfirmed rollover of more than half
+  the dial, or a replacement is unsettled.
+- **Doubts.** A doubted number doesn't affect that month's use, or the reading that later ones start
+  from.
+- **New meters.** After a replacement is reported and not believed, no plain reading counts until one
+  is believed.
+- **Visits.** The list has each household without a real reading once, in the register's order, and
+  no other.
+- **Numbers.** A run of digits has its decimal value, whichever script each digit is in, up to 2^56.
 
-Only tested: reading the register and the typed lines (digits, wards and keywords), carrying each line
-to its account month by month, the hints, and all that's printed, including the list of visits. One
-test compares the whole command with a simulated village whose true use is known. Another runs twenty
-years of 2,000 households, which takes under a second. The program can only read the files it's given.
+src/placing.stet says where each line has to go, and src/ledger.stet what each account has to hold.
 
-A slip that still fits the maximum looks like a true reading, and later readings make up for it. An
-unreported new meter looks like a rollover if the old dial was near its end.
+Only tested: reading the register's columns, splitting a round into lines and a line into numbers and
+words, deciding what those say, the hints, how main joins the parts, the exit code, and all the text
+that's printed. Two tests compare the whole command with simulated villages whose true use is known.
+Another types generated rounds, and finds each line again in the output. A script runs twenty years
+of 2,000 households, which takes under a second. The program can only read the files it's given.
+
+Some slips can't be told from what was meant:
+
+- A slip that still fits the maximum looks like a true reading, and later readings make up for it.
+- An unreported new meter looks like a rollover if the old dial was near its end.
+- If a ward's heading is missing, has the wrong number, or is joined to a `locked` or `replaced` line,
+  the lines below it go to the wrong ward. So they do if it begins with its number and "ward" is
+  beyond recognition, as in `2 vrd`, which is taken for house 2's garbled line.
