@@ -87,6 +87,17 @@ test "a line that's left out is named, and the rest is still worked out" with sc
   })
 }
 
+test "a heading that's read as a house's line doesn't send readings to the wrong ward"
+    with scenarios {
+  heading = each("1 new ward", "9 replaced 3140 0 18 ward 1", "9 3140 ward 1 4 80", "9 ताला वडा १")
+  with_sample(() => {
+    write_file("pus", "2083 Pus\nward 3\n2 locked\n{heading}\n2 1300\n")
+    outcome = run_command("{earlier} pus --print use")
+    expect not outcome.stdout.contains("1300")
+    expect outcome.exit_code == 1 and outcome.stderr.contains("pus:5: left out \"2 1300\"")
+  })
+}
+
 test "unusable input gives a reason and no figures" with scenarios {
   (arguments, message) = each(
     ("register.csv lost", "lost: no such file or folder"),
