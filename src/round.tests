@@ -100,6 +100,35 @@ test "lines under a mistyped heading don't go to the ward before it" {
     == [(2, :no_ward), (4, :not_understood), (5, :no_ward)]
 }
 
+table Piece | typed: Str {
+  number    | "46"
+  decimal   | "4.6"
+  remark    | "lower"
+  locked    | "ताला"
+  replaced  | "replaced"
+  new       | "नयाँ"
+  meter     | "meter"
+  confirmed | "confirmed"
+  digits    | "digits"
+  max       | "max"
+}
+
+type Pieces = List<Piece> where it.size <= 6
+
+fn house_line(pieces: [Piece]) -> Text { "12 {pieces.map(piece => piece.typed).join(" ")}" }
+
+test "ward 1 ends at a heading, whatever house's line it's joined to" (pieces: Pieces) {
+  // The words that follow "locked" may be a remark about a ward.
+  ending: Str = if pieces.has(:locked) { " locked" } else { "" }
+  line = house_line(pieces) + ending
+  joined = "{line} {each("ward 2", "२ नं. वडा", "wrad 2", "वडा २ तल्लो गाउँ")}"
+  round = parse("month 2083-09\nward 1\n{joined}\n1 10")
+  expect not round.entries.has(Address { ward: 1, house: 1 })
+
+  // Leaving the whole line out would let the new meter be compared with the old one.
+  if account.reports_replacement(said(line)) { expect account.reports_replacement(said(joined)) }
+}
+
 test "a line with only words such as \"house\" is named, and doesn't end its ward" {
   line = each("house #7 4521", "घर नं. #७ ४५२१", "no meter")
   round = parse("month 2083-09\nward 1\n{line}\n--- # a rule\n1 10")
