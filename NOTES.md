@@ -35,6 +35,8 @@ SPEC.md is a brief, so these were decided without the owner.
 - A line that is neither a heading nor a house's line may be a mistyped ward heading. So the lines
   below it are left out, and named, until the next ward heading. That includes a line that begins
   with a number, if the next word may be "ward" mistyped, or if it's garbled and has such a word.
+- A report of a replacement that has such a word, or a `locked` with a heading straight after it,
+  counts for its house, and the lines below it are left out in the same way.
 - All that follows `#` is a note, even at the start of a line. A line with only a note or punctuation
   is blank. One with only words such as "house" or "meter" is named, but doesn't end its ward.
 - A round's line ends at LF, CR, both, or Unicode's line or paragraph separator.

@@ -109,6 +109,6 @@ Some slips can't be told from what was meant:
 
 - A slip that still fits the maximum looks like a true reading, and later readings make up for it.
 - An unreported new meter looks like a rollover if the old dial was near its end.
-- If a ward's heading is missing, has the wrong number, or is joined to a `locked` or `replaced` line,
-  the lines below it go to the wrong ward. So they do if it begins with its number and "ward" is
-  beyond recognition, as in `2 vrd`, which is taken for house 2's garbled line.
+- If a ward's heading is missing, has the wrong number, or is part of a note or of the remark on a
+  `locked` line, the lines below it go to the wrong ward. So they do if it begins with its number and
+  "ward" is left out or beyond recognition, as in `२ नं.` or `2 vrd`, which pass for house 2's line.

@@ -4,14 +4,14 @@ import ./register { Address }
 import ./round { Entry, Line, Round, Stray, Understood }
 
 // The ward of the nearest heading above a line. A line that wasn't understood may be a mistyped
-// heading, so no ward reaches past one.
+// heading, and a house's line may hide one, so no ward reaches past those.
 pub spec fn ward_over(at: Int, lines: [Understood]) -> Size? {
   decreases at
 
   above = lines.get(at - 1) else return none
   match above.meaning {
     :ward(number) => number
-    :unknown => none
+    :unknown | :visit(_, _, true) => none
     else => ward_over(at - 1, lines)
   }
 }
@@ -20,7 +20,7 @@ pub spec fn ward_over(at: Int, lines: [Understood]) -> Size? {
 pub spec fn address_at(at: Int, lines: [Understood]) -> Address? {
   ward = try ward_over(at, lines)
   match (try lines.get(at)).meaning {
-    :visit(house, _) | :maximum(house, _) => Address { ward, house }
+    :visit(house, _, _) | :maximum(house, _) => Address { ward, house }
     else => none
   }
 }
@@ -31,7 +31,7 @@ pub spec fn entries_for(address: Address, end: Int, lines: [Understood]) -> [Ent
 
   last = lines.get(end - 1) else return []
   earlier = entries_for(address, end - 1, lines)
-  if last.meaning is :visit(_, visit) and address_at(end - 1, lines) == address {
+  if last.meaning is :visit(_, visit, _) and address_at(end - 1, lines) == address {
     earlier + [Entry { line: last.line, visit }]
   } else {
     earlier
@@ -59,7 +59,7 @@ pub spec fn strays_in(end: Int, lines: [Understood]) -> [Stray] {
   earlier = strays_in(end - 1, lines)
   problem: round.Problem = match (last.meaning, address_at(end - 1, lines)) {
     (:unknown | :only_fillers, _) => :not_understood
-    (:visit(_, _) | :maximum(_, _), none) => :no_ward
+    (:visit(_, _, _) | :maximum(_, _), none) => :no_ward
     (:maximum(_, maximum), some(address)) if maximum_for(address, end, lines) != maximum =>
       :second_maximum
     else => return earlier

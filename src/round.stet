@@ -21,7 +21,7 @@ pub data Stray { line: Line, problem: Problem }
 
 pub table Problem | message: Str {
   not_understood  | "this is neither a heading nor a house's line"
-  no_ward         | "this needs a ward heading above it, with no stray line between"
+  no_ward         | "this needs a ward heading above it, and no line between that may be another"
   unknown_house   | "the register has no such house in this ward"
   not_open_yet    | "this house's opening reading is from this month or a later one"
   second_maximum  | "an earlier line gives this house another maximum"
@@ -40,7 +40,7 @@ pub type Meaning =
   | only_fillers  // as in "house #7 4521", whose numbers are in a comment
   | month(Month)
   | ward(Size)
-  | visit(house: Size, visit: Visit)
+  | visit(house: Size, visit: Visit, may_hide_heading: Bool)
   | maximum(house: Size, maximum: Maximum)
   | unknown
 
@@ -104,6 +104,20 @@ fn house_number(tokens: [Token]) -> Size? {
   }
 }
 
+// Whether a house's line may be a ward heading, as in "2 lower ward", or have one joined to it.
+fn may_hide_heading(tokens: [Token], said: Visit) -> Bool {
+  if said is not :locked { return tokens.any(token => words.may_mean_ward(token)) }
+
+  // A remark may name a ward too, as in "locked, in ward 5", so here the heading has to come next.
+  any at in 0..tokens.size {
+    match tokens[at..] {
+      [:keyword(:locked), :number(_), word, ..] => words.may_mean_ward(word)
+      [:keyword(:locked), word, :number(_), ..] => words.may_mean_ward(word)
+      else => false
+    }
+  }
+}
+
 fn meaning(typed: Str) -> Meaning {
   tokens = words.tokens(typed)
   if tokens.is_empty() {
@@ -117,11 +131,11 @@ fn meaning(typed: Str) -> Meaning {
     return :maximum(house, maximum)
   }
 
-  // A heading such as "2 lower ward" would otherwise pass for house 2's line, and the lines below
-  // it would go to the ward before.
   said = visit(tokens[1..])
-  if said is :garbled and tokens.any(token => words.may_mean_ward(token)) { return :unknown }
-  :visit(house, said)
+  is_doubtful = may_hide_heading(tokens, said)
+
+  // A garbled line tells its house nothing, but a report of a replacement has to reach it.
+  if is_doubtful and said is :garbled { :unknown } else { :visit(house, said, is_doubtful) }
 }
 
 // Some phones end a line in other ways. The line below would then be lost in this one's note.
@@ -210,14 +224,16 @@ pub fn parse(text: Str) -> Round {
     match (next.meaning, ward) {
       (:blank | :month(_), _) => {}
       (:ward(number), _) => ward = number
-      (:visit(house, said), some(current)) => {
+      (:visit(house, said, is_doubtful), some(current)) => {
         address = Address { ward: current, house }
         round.entries.get_or_insert(address, []).push(Entry { line, visit: said })
+        if is_doubtful { ward = none }
       }
       (:maximum(house, maximum), some(current)) => {
         round.declare(Address { ward: current, house }, line, maximum)
       }
-      (:visit(_, _) | :maximum(_, _), none) => round.strays.push(Stray { line, problem: :no_ward })
+      (:visit(_, _, _) | :maximum(_, _), none) =>
+        round.strays.push(Stray { line, problem: :no_ward })
       (:only_fillers, _) => round.strays.push(Stray { line, problem: :not_understood })
       (:unknown, _) => {
         // It may be a mistyped heading, so the lines below it may belong to another ward.
