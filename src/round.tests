@@ -70,6 +70,11 @@ test "a heading isn't lost in the line above, however that ends" {
     == [(1, 3), (2, 5)]
 }
 
+test "a heading may spell ward with an O" {
+  round = parse("month 2083-09\nward 1\n{each("२ नं. ओडा", "ओडा नं. २", "2 oda")}\n1 10")
+  expect round.entries.keys() == [Address { ward: 2, house: 1 }]
+}
+
 test "a ward's name may contain a keyword" {
   round = parse("month 2083-09\nवडा ४ नयाँ बस्ती\n1 10")
   expect round.entries.keys() == [Address { ward: 4, house: 1 }]
