@@ -7,7 +7,7 @@ pub type Token = number(Size) | keyword(Keyword) | word(Text)
 
 table keyword(word: Str) -> Keyword? {
   "month" or "round" or "mahina" or "महिना" => :month
-  "ward" or "wada" or "वडा" or "वार्ड"       => :ward
+  "ward" or "wada" or "oda" or "वडा" or "ओडा" or "वार्ड" => :ward
   "locked" or "closed" or "tala" or "banda" or "ताला" or "ताल्चा" or "बन्द" => :locked
   "replaced" or "changed" or "new" or "feriyo" or "फेरियो" or "फेरेको" or "नयाँ" => :replaced
   "confirmed" or "pakka" or "पक्का"          => :confirmed
