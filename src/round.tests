@@ -64,7 +64,7 @@ test "a house belongs to the ward whose heading it's under" {
 }
 
 test "a heading isn't lost in the line above, however that ends" {
-  ending = each("\n", "\r\n", "\r", "\u{2028}", "\u{2029}")
+  ending = each("\n", "\r\n", "\r", "\u{b}", "\u{2028}", "\u{2029}")
   round = parse("month 2083-09\nward 1\n1 locked{each("", " # dog")}{ending}ward 2\n1 10")
   expect round.entries.map((address, entries) => (address.ward, entries[0].line.number))
     == [(1, 3), (2, 5)]
