@@ -75,6 +75,21 @@ test "a heading may spell ward with an O" {
   expect round.entries.keys() == [Address { ward: 2, house: 1 }]
 }
 
+fn white_space() -> List<Char> {
+  var found = List<Char>()
+  for code in 0..=0xffff {
+    if Char.of(u32(code)) is some(c) and c.is_space() { found.push(c) }
+  }
+
+  found
+}
+
+test "a note ends at any white space that isn't a space or a tab" {
+  c = each(white_space())
+  stays_on_line = c == '\t' or unicode.category(c).label == "Zs"
+  expect (said("11 locked # dog{c}12 4521") == :missed) == stays_on_line
+}
+
 test "a ward's name may contain a keyword" {
   round = parse("month 2083-09\nवडा ४ नयाँ बस्ती\n1 10")
   expect round.entries.keys() == [Address { ward: 4, house: 1 }]
