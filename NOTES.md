@@ -39,7 +39,7 @@ SPEC.md is a brief, so these were decided without the owner.
   counts for its house, and the lines below it are left out in the same way.
 - All that follows `#` is a note, even at the start of a line. A line with only a note or punctuation
   is blank. One with only words such as "house" or "meter" is named, but doesn't end its ward.
-- A round's line ends at LF, CR, both, or Unicode's line or paragraph separator.
+- A round's line ends at CR LF, or at any white space other than a space or a tab.
 - A new maximum covers every month since the last real reading. If a round gives a house two, the
   first holds and the second is named as left out.
 - Lines left out of an earlier round are only counted, and don't change the exit code.

@@ -138,10 +138,14 @@ fn meaning(typed: Str) -> Meaning {
   if is_doubtful and said is :garbled { :unknown } else { :visit(house, said, is_doubtful) }
 }
 
-// Some phones end a line in other ways. The line below would then be lost in this one's note.
+// Some phones and editors end a line in other ways. The line below would then be lost in this one's
+// note.
 fn with_plain_endings(text: Str) -> Text {
   var plain = text.replace("\r\n", "\n")
-  for ending in ["\r", "\u{2028}", "\u{2029}"] { plain = plain.replace(ending, "\n") }
+  for ending in ["\r", "\u{b}", "\u{c}", "\u{85}", "\u{2028}", "\u{2029}"] {
+    plain = plain.replace(ending, "\n")
+  }
+
   plain
 }
 
