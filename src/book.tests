@@ -28,6 +28,16 @@ test "each of a house's lines reaches its account" {
   expect figures([chait + "\n1 9990\n1 9980 confirmed"]).starts_with("Sita 30/30")
 }
 
+test "a remark with \"new\" in it doesn't keep the next real reading from counting" {
+  remark = each("1 locked, new tenant", "१ ताला, नयाँ घरमा सरे", "1 new max 150")
+  expect figures(["month 2083-12\nward 2\n{remark}", baisakh]).starts_with("Sita 75/75")
+}
+
+test "a new meter isn't taken for a rollover because the old one was said to have stopped" {
+  report = "month 2083-12\nward 2\n१ मिटर बन्द, बदलियो ९९५० ० १८"
+  expect figures([report, baisakh]).starts_with("Sita 0/0")
+}
+
 test "every month needs exactly one round" {
   (rounds, complaint): (List<Str>, Str) = each(
     ([baisakh], "there's no round for 2083-12."),
