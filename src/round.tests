@@ -149,6 +149,22 @@ test "ward 1 ends at a heading, whatever house's line it's joined to" (pieces: P
   if account.reports_replacement(said(line)) { expect account.reports_replacement(said(joined)) }
 }
 
+test "a locked line reports no new meter if it has no number and nothing about the meter" (
+  pieces: Pieces,
+) {
+  remark = pieces.filter(piece => piece is not :number | :meter | :replaced)
+  expect said(house_line([Piece.locked] + remark)) == :locked
+}
+
+test "saying that the meter has stopped never hides its replacement" (pieces: Pieces) {
+  line = house_line(pieces.filter(piece => piece is not :locked))
+  if account.reports_replacement(said(line)) {
+    expect account.reports_replacement(
+      said("{line} {each("मिटर बन्द", "meter closed", "mitar banda")}")
+    )
+  }
+}
+
 test "a line with only words such as \"house\" is named, and doesn't end its ward" {
   line = each("house #7 4521", "घर नं. #७ ४५२१", "no meter")
   round = parse("month 2083-09\nward 1\n{line}\n--- # a rule\n1 10")
