@@ -30,6 +30,8 @@ SPEC.md is a brief, so these were decided without the owner.
   the maximum. With only the opening reading to go by, it's zero.
 - A replacement's two dials share one maximum. Until a reported replacement is believed, the house's
   plain readings are estimated. A garbled line with three numbers after the house's counts as a report.
+- "New" reports a replacement too, except in `new max 150`, or on a `locked` line that has no number
+  and doesn't mention the meter. Three numbers on a `locked` line count if it mentions the meter.
 - If lines about one house disagree, none is used, whatever their order. But any line outranks
   `locked`, and a `confirmed` one outranks the rest, though it can't hide a reported replacement.
 - A line that is neither a heading nor a house's line may be a mistyped ward heading. So the lines

@@ -80,20 +80,43 @@ fn replacement(tokens: [Token]) -> Replacement? {
   }
 }
 
+// Whether what follows the house number tells of a new meter. `typed` is the whole line.
+fn tells_of_replacement(tokens: [Token], typed: Str) -> Bool {
+  if tokens.has(:keyword(:replaced)) { return true }
+  says_new = tokens.has(:keyword(:new))
+  numbers = tokens.count(token => token is :number(_))
+
+  // Three numbers are likely to be a replacement whose keyword was misspelled.
+  if not says_new and numbers < 3 { return false }
+
+  // After "locked", it may be just a new tenant or a date. But बन्द is said of a stopped meter too.
+  not tokens.has(:keyword(:locked)) or (says_new and numbers > 0) or words.mentions_meter(typed)
+}
+
 // Reads what follows the house number.
-fn visit(tokens: [Token]) -> Visit {
+fn visit(tokens: [Token], typed: Str) -> Visit {
   is_confirmed = tokens.has(:keyword(:confirmed))
-  rest = tokens.filter(token => token is not :keyword(:confirmed | :replaced))
-  if tokens.has(:keyword(:replaced)) {
-    change = replacement(rest) else return :garbled_replacement
-    return :seen(:replacement(change), is_confirmed)
+  rest = tokens.filter(token => token is not :keyword(:confirmed | :replaced | :new))
+  if tells_of_replacement(tokens, typed) {
+    has_keyword = tokens.any(token => token is :keyword(:replaced | :new))
+    if has_keyword and replacement(rest) is some(change) {
+      return :seen(:replacement(change), is_confirmed)
+    }
+
+    return :garbled_replacement
   }
 
   if tokens.has(:keyword(:locked)) { return :locked }
-  if rest is [:number(shows)] { return :seen(:reading(shows), is_confirmed) }
+  if rest is [:number(shows)] { :seen(:reading(shows), is_confirmed) } else { :garbled }
+}
 
-  // Three numbers are likely to be a replacement whose keyword was misspelled.
-  if rest.count(token => token is :number(_)) >= 3 { :garbled_replacement } else { :garbled }
+// Reads "max 150" or "new max 150".
+fn new_maximum(tokens: [Token]) -> Maximum? {
+  match tokens {
+    [:keyword(:max), :number(units)] | [:keyword(:new), :keyword(:max), :number(units)] =>
+      Maximum.of(units)
+    else => none
+  }
 }
 
 fn house_number(tokens: [Token]) -> Size? {
@@ -127,11 +150,8 @@ fn meaning(typed: Str) -> Meaning {
   if month_heading(tokens) is some(named) { return :month(named) }
   if ward_heading(tokens) is some(ward) { return :ward(ward) }
   house = house_number(tokens) else return :unknown
-  if tokens is [_, :keyword(:max), :number(units)] and Maximum.of(units) is some(maximum) {
-    return :maximum(house, maximum)
-  }
-
-  said = visit(tokens[1..])
+  if new_maximum(tokens[1..]) is some(maximum) { return :maximum(house, maximum) }
+  said = visit(tokens[1..], typed)
   is_doubtful = may_hide_heading(tokens, said)
 
   // A garbled line tells its house nothing, but a report of a replacement has to reach it.

@@ -17,6 +17,7 @@ test "each kind of line is understood in both languages" {
   expect said(each("12 locked", "१२ ढोका बन्द", "१२ ताला लागेको", "12 locked, back at 5")) == :locked
   expect said(each("12 replaced 4600 0 15", "१२ मिटर फेरियो ४६०० ० १५")) == replaced(false)
   expect said("12 replaced 4600 0 15 digits 6 confirmed") == replaced(true, 6)
+  expect said("12 locked, back 2083-10-05") == :locked
   expect said("13 4521") == :missed
 }
 
@@ -29,6 +30,10 @@ test "no number is guessed from a garbled line" {
       "12 replaced 4600.5 15",
       "12 replaced 4600 0 15 digits 0",
       "12 replcaed 4600 0 15",
+      "12 4600 0 15",
+      "12 locked, new meter",
+      "12 locked, new one fitted",
+      "१२ ताला, नयाँ १५",
     )
   ) == :garbled_replacement
 }

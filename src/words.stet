@@ -1,7 +1,7 @@
 // Splits a hand-typed line into numbers and words, in Nepali or English.
 import unicode
 
-pub type Keyword = month | ward | locked | replaced | confirmed | digits | max
+pub type Keyword = month | ward | locked | replaced | new | confirmed | digits | max
 
 pub type Token = number(Size) | keyword(Keyword) | word(Text)
 
@@ -9,7 +9,8 @@ table keyword(word: Str) -> Keyword? {
   "month" or "round" or "mahina" or "महिना" => :month
   "ward" or "wada" or "oda" or "वडा" or "ओडा" or "वार्ड" => :ward
   "locked" or "closed" or "tala" or "banda" or "ताला" or "ताल्चा" or "बन्द" => :locked
-  "replaced" or "changed" or "new" or "feriyo" or "फेरियो" or "फेरेको" or "नयाँ" => :replaced
+  "replaced" or "changed" or "feriyo" or "फेरियो" or "फेरेको" => :replaced
+  "new" or "नयाँ"                            => :new
   "confirmed" or "pakka" or "पक्का"          => :confirmed
   "digits" or "अंक" or "अङ्क"                 => :digits
   "max" or "सीमा"                           => :max
@@ -115,13 +116,17 @@ pub proof fn script_is_ignored(typed: [Char], retyped: [Char]) {
   claim whole_number(typed) == whole_number(retyped)
 }
 
+fn key_of(chars: [Char]) -> Text {
+  var typed = ""
+  for c in chars { typed.push_char(c) }
+  unicode.name_key(typed)
+}
+
 fn token(chars: [Char]) -> Token? {
   claim every value: Size { (result == :number(value)) == (whole_number(chars) == value) }
 
   if whole_number(chars) is some(value) { return :number(value) }
-  var typed = ""
-  for c in chars { typed.push_char(c) }
-  word = unicode.name_key(typed)
+  word = key_of(chars)
   if is_filler(word) { return none }
   if keyword(word) is some(known) { :keyword(known) } else { :word(word) }
 }
@@ -129,6 +134,16 @@ fn token(chars: [Char]) -> Token? {
 // Leaves out a comment after #, and the invisible marks that phone keyboards add.
 fn chars_to_read(line: Str) -> List<Char> {
   line.cut('#').0.char_list().filter(c => not unicode.is_default_ignorable(c))
+}
+
+const meter_names: List<Text> = [
+  "meter", "metre", "miter", "mitar", "dial", "new one", "मिटर", "मीटर",
+]
+
+// A line's tokens can't say this, since they leave out "meter" as a filler.
+pub fn mentions_meter(line: Str) -> Bool {
+  text = key_of(chars_to_read(line))
+  meter_names.any(name => text.contains(name))
 }
 
 // Whether a line has only spaces, punctuation and a comment.
