@@ -52,4 +52,14 @@ test "a lower number gets the hints that fit it" {
   expect list_after(["1 5555"]).ends_with("Expect 9950 to 0050.\n")
 }
 
+test "a true reading that follows a slip across zero is traced to that slip" {
+  listed = list_after(["1 20", "1 9990"])
+  expect listed.contains("9970 units") and listed.contains("last reading may have been too high")
+}
+
+test "a replacement that's typed again the next month is traced to the earlier round" {
+  listed = list_after(["1 replaced 9960 0 18", "1 replaced 9960 0 50"])
+  expect listed.contains("9992 units") and listed.contains("type just the new meter's reading")
+}
+
 expect not list_after(["1 locked \u{1b}[2J"]).contains("\u{1b}")
