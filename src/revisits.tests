@@ -3,16 +3,18 @@ import ./round
 
 const heading = "ward,house,name,digits,max,opened,reading\n"
 
-// The list after these months' lines, for one four-digit meter that opened at 9950.
-fn list_after(months: [Str], maximum: Int = 100) -> Text {
+// The page after these months' lines, for one four-digit meter that opened at 9950.
+fn page_after(months: [Str], maximum: Int = 100) -> Page {
   households = register.parse("{heading}1,1,Ram,4,{maximum},2082-12,9950")
   var rounds = List<round.Round>()
   for at, lines in months {
     rounds.push(round.parse("month 2083-{at + 1}\nward 1\n{lines}"))
   }
 
-  list(book.latest_page(households, rounds))
+  book.latest_page(households, rounds)
 }
+
+fn list_after(months: [Str], maximum: Int = 100) -> Text { list(page_after(months, maximum)) }
 
 expect list_after(["1 0020"]) == "No meter needs another visit for 2083-01.\n"
 
@@ -60,6 +62,32 @@ test "a true reading that follows a slip across zero is traced to that slip" {
 test "a replacement that's typed again the next month is traced to the earlier round" {
   listed = list_after(["1 replaced 9960 0 18", "1 replaced 9960 0 50"])
   expect listed.contains("9992 units") and listed.contains("type just the new meter's reading")
+}
+
+type Position = Int where 0 <= it < 10_000
+type Step = Int where 0 <= it <= 100
+
+test "advice to confirm a number says how many units that would bill" (
+  shows: Position,
+  new_now: Position?,
+) {
+  maximum = each(100, 10_000)
+  line: Text = if new_now is some(now) { "1 replaced {shows} 0 {now}" } else { "1 {shows}" }
+  listed = list_after([line], maximum)
+  if listed.contains("add \"confirmed\"") {
+    billed = page_after(["{line} confirmed"], maximum).statements[0].use.units
+    expect listed.contains(" {billed} units")
+  }
+}
+
+test "a believed slip is suspected until the dial passes it, on either side of zero" (
+  first: Step,
+  second: Step,
+) {
+  if first == second { return }
+  slip = (9950 + max(first, second)) % 10_000
+  truth = (9950 + min(first, second)) % 10_000
+  expect list_after(["1 {slip}", "1 {truth}"]).contains("last reading may have been too high")
 }
 
 expect not list_after(["1 locked \u{1b}[2J"]).contains("\u{1b}")
