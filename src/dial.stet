@@ -140,6 +140,11 @@ pub fn judge(last: Meter, seen: Sighting, allowance: Int, is_confirmed: Bool) ->
       and is_as_seen(moved.meter, last, seen)
   }
 
+  // The reader is only told to confirm a number if it would then be believed.
+  claim if result is :doubted(:too_high | :most_of_a_turn) {
+    is_credible(last, seen, allowance, true)
+  }
+
   // Nothing that a reader types gets a rollover past the maximum.
   claim if result is :believed(moved) and goes_lower(last, seen) { moved.units <= allowance }
 

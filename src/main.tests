@@ -30,7 +30,7 @@ const sample_revisits = """
 
   Ward 3
     House 5, हरि गुरुङ
-      The use would be over the maximum. If the dial does show this, add "confirmed".
+      The use would be 931 units, over the maximum. If that much was used, add "confirmed".
       Line 5: ५ ५४५१
       Last read 1 month ago, at 4520. Expect 4520 to 4620.
       It may be 4551, typed with two digits swapped.

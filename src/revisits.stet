@@ -2,12 +2,21 @@
 import printf
 import ./account { Reason }
 import ./book { Page, Statement }
-import ./dial { Doubt, Typed }
+import ./dial { Doubt, Replacement, Typed }
 import ./slips
 
 const replacement_form = "\"replaced OLD_FINAL NEW_START NEW_NOW\""
 
-fn explanation(reason: Reason) -> Text {
+// What confirming a doubted number would bill. The dial may well show that number and the bill
+// still be wrong, if the mistake was in an earlier round.
+fn use_if_confirmed(row: Statement) -> Size {
+  :seen(sighting, _) = row.visit else panic("only a sighting is doubted")
+  :believed(moved) = dial.judge(row.before.meter, sighting, row.before.allowance(), true)
+    else panic("confirming settles this doubt")
+  moved.units
+}
+
+fn explanation(row: Statement, reason: Reason) -> Text {
   match reason {
     :locked => "The door was locked."
     :missed => "The round has no reading for this house."
@@ -17,11 +26,13 @@ fn explanation(reason: Reason) -> Text {
     :unsettled_replacement => "A new meter was reported. It needs one line: {replacement_form}."
     :doubted(:off_the_dial) => "A number has more digits than the dial."
     :doubted(:too_high) => {
-      "The use would be over the maximum. If the dial does show this, add \"confirmed\"."
+      "The use would be {use_if_confirmed(row)} units, over the maximum. "
+        + "If that much was used, add \"confirmed\"."
     }
     :doubted(:too_low) => "The number went down, and a rollover would be over the maximum."
     :doubted(:most_of_a_turn) => {
-      "A rollover would be more than half the dial. If it did go that far, add \"confirmed\"."
+      "A rollover would be {use_if_confirmed(row)} units, more than half the dial. "
+        + "If it did go that far, add \"confirmed\"."
     }
   }
 }
@@ -52,18 +63,26 @@ fn hints(row: Statement, typed: Typed, doubt: Doubt) -> List<Text> {
     lines.push("It may be {meter.face(guess.meant)}, typed with {guess.slip.description}.")
   }
 
-  if doubt is :too_low | :most_of_a_turn {
-    if typed <= allowance { lines.push("If it's a new meter, type {replacement_form}.") }
-    if meter.shows - typed <= allowance {
-      lines.push("If the dial does show this, the last reading may have been too high.")
-    }
+  if doubt is :too_low | :most_of_a_turn and typed <= allowance {
+    lines.push("If it's a new meter, type {replacement_form}.")
+  }
+
+  behind = (meter.shows - typed).floor_mod(dial.dial_size(meter.digits))
+  if doubt is not :off_the_dial and behind <= allowance {
+    lines.push("If the dial does show this, the last reading may have been too high.")
   }
 
   lines
 }
 
+// Whether the new meter's number would follow on from the last reading.
+fn may_be_repeated(row: Statement, change: Replacement) -> Bool {
+  dial.judge(row.before.meter, :reading(change.new_now), row.before.allowance(), false)
+    is :believed(_)
+}
+
 fn details(row: Statement, reason: Reason) -> List<Text> {
-  var lines: List<Text> = [explanation(reason)]
+  var lines: List<Text> = [explanation(row, reason)]
   for line in row.lines {
     lines.push("Line {line.number}: {printf.replace_control_chars(line.text.replace("\t", " "))}")
   }
@@ -75,6 +94,10 @@ fn details(row: Statement, reason: Reason) -> List<Text> {
 
   if reason is :doubted(doubt) and row.visit is :seen(:reading(typed), _) {
     lines.append(hints(row, typed, doubt))
+  }
+
+  if row.visit is :seen(:replacement(change), _) and may_be_repeated(row, change) {
+    lines.push("If an earlier round has this replacement, type just the new meter's reading.")
   }
 
   lines
