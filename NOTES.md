@@ -13,6 +13,20 @@ SPEC.md is a brief, so these were decided without the owner.
   maximum covers most of the dial, and a slightly low number would pass as a whole turn. So a
   rollover of more than half the dial also has to be `confirmed`.
 - **Whose walking order?** That of the register's rows, since a missed house has no place in a round.
+- **Should any garbled line end its ward?** It doesn't, so after a heading such as `२ नं.` or `2 vrd`,
+  a reading can be billed to the ward before, with exit code 0. So it can after `# ward 2`, which is a
+  note. Ending the ward there would keep rule 7, but each garbled line would leave out those below it.
+- **Should a replacement that was left out hold back later readings?** It doesn't, since its house
+  may not be known. If nobody mends that round, `30` on the new meter is billed as a rollover from
+  the old one's 9950, against rule 4. The alternative is to hold back that house number in every ward.
+- **Should a replacement that repeats an earlier one be refused?** It isn't, since a meter can be
+  replaced twice. From 0040, `replaced 60 0 18` and then `replaced 60 0 30` bill 72 units for 12.
+- **Should the same number twice overrule an earlier slip?** It doesn't. If 4590 was typed for 4509
+  and the house then stands empty, it's estimated at 90 a month until that round is corrected.
+- **Should `confirmed` have a limit?** A higher reading has none, so one line can bill most of a dial.
+- **Does a new maximum reach back?** It covers every month since the last real reading. Raising it
+  from 100 to 1000 after two locked months allows a rollover of 3000, and not 1200. Lowering it can
+  refuse one that fitted. The alternative is to add up each month's own maximum.
 
 ## Rules that must always hold
 1. Once my meter is really read, my use since the last real reading totals exactly what the dials
@@ -42,8 +56,9 @@ SPEC.md is a brief, so these were decided without the owner.
 - All that follows `#` is a note, even at the start of a line. A line with only a note or punctuation
   is blank. One with only words such as "house" or "meter" is named, but doesn't end its ward.
 - A round's line ends at CR LF, or at any white space other than a space or a tab.
-- A new maximum covers every month since the last real reading. If a round gives a house two, the
-  first holds and the second is named as left out.
+- If a round gives a house two maximums, the first holds and the second is named as left out.
+- When the list says to confirm a doubted number, it gives the use since the last real reading that
+  this would accept.
 - Lines left out of an earlier round are only counted, and don't change the exit code.
 - Two rounds for one month are refused, and so is a file that names two months.
 - A dial has 1 to 9 digits, and a maximum has at most 9. A reading with a decimal point is garbled.

@@ -29,7 +29,8 @@ and the list has entries like this:
       It may be 4551, typed with two digits swapped.
 
 `--print use` or `--print visits` prints one part, and `--print csv` prints the use for a spreadsheet.
-After a second visit, correct the round's line or add a `confirmed` one, and run it again.
+After a second visit, correct the round's line or add a `confirmed` one **under the same ward's
+heading**, and run it again. At the end of the file, it would count for the last ward's house.
 
 A month with no real reading is estimated. The next real reading makes up the difference, so `use`
 can be negative, as a credit. `total` is all use since the opening reading. The program saves nothing,
@@ -66,7 +67,8 @@ One UTF-8 file for each month, with no month skipped. If nobody went, a file wit
 | `7 max 150` | `७ सीमा १५०` | A new maximum, from this round on |
 | `7 0012 # dog` | `७ ००१२ # कुकुर` | A note |
 
-If an old meter's dial is dead, give its last real reading as its end.
+Once a replacement has been believed, type plain readings of the new meter. If an old meter's dial is
+dead, give its last real reading as its end.
 
 ## What's proved, and what's only tested
 
@@ -85,14 +87,14 @@ of households, lines and months:
   given in. The sequence of rounds is refused exactly when a month is missing or repeated.
 - **Use.** A real reading and the estimates since the last one total exactly what the dials show,
   across rollovers and replacements.
-- **Rollovers.** One is accepted only if its use fits the maximum in force, whether that was raised or
-  lowered, for the months that it covers. Confirming it makes no difference to that. A reading that
-  fits the dial and the maximum is accepted, unless it's an unconfirmed rollover of more than half
-  the dial, or a replacement is unsettled.
+- **Rollovers.** One is accepted only if its use fits the newest maximum, taken for every month
+  since the last real reading. Confirming it makes no difference to that. A reading that fits the
+  dial and the maximum is accepted, unless it's an unconfirmed rollover of more than half the dial,
+  or a replacement is unsettled.
 - **Doubts.** A doubted number doesn't affect that month's use, or the reading that later ones start
   from.
-- **New meters.** After a replacement is reported and not believed, no plain reading counts until one
-  is believed.
+- **New meters.** After a report of a replacement reaches its house and isn't believed, no plain
+  reading counts until one is believed.
 - **Visits.** The list has each household without a real reading once, in the register's order, and
   no other.
 - **Numbers.** A run of digits has its decimal value, whichever script each digit is in, up to 2^56.
@@ -107,8 +109,13 @@ of 2,000 households, which takes under a second. The program can only read the f
 
 Some slips can't be told from what was meant:
 
-- A slip that still fits the maximum looks like a true reading, and later readings make up for it.
-- An unreported new meter looks like a rollover if the old dial was near its end.
+- A slip that still fits the maximum looks like a true reading. If it was too high, true readings are
+  doubted and the house is estimated until the dial passes it. Correct the slip, and don't confirm
+  those readings, which could bill nearly a whole turn of the dial.
+- A new meter looks like a rollover if the old dial was near its end, and the replacement wasn't
+  reported, or its line was left out or not recognized. So mend lines that are left out.
+- A replacement that's typed again in a later month is taken for a second one.
+- A dial that goes all the way around between two real readings loses that turn.
 - If a ward's heading is missing, has the wrong number, or is part of a note or of the remark on a
   `locked` line, the lines below it go to the wrong ward. So they do if it begins with its number and
   "ward" is left out or beyond recognition, as in `२ नं.` or `2 vrd`, which pass for house 2's line.
