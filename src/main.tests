@@ -98,6 +98,96 @@ test "a heading that's read as a house's line doesn't send readings to the wrong
   })
 }
 
+// Runs the command on these rows of a register, and on rounds for 2083-07 and the months after it.
+fn run_village(rows: [Str], rounds: [Str], print: Str = "use") -> CommandResult {
+  write_file("homes", "ward,house,name,digits,max,opened,reading\n{rows.join("\n")}")
+  var command = "--print {print} homes"
+  for at, lines in rounds {
+    write_file("round{at}", "month 2083-{at + 7}\n{lines}\n")
+    command.add(" round{at}")
+  }
+
+  run_command(command)
+}
+
+const two_wards: [Str] = [
+  "1,1,Sita,4,100,2083-06,1000",
+  "1,2,Hari,4,100,2083-06,2000",
+  "2,1,Maya,4,100,2083-06,1030",
+]
+
+fn no_heading(file: Str, ward: Int) -> Text {
+  "meterbook: {file}: no heading for ward {ward}, so its readings may have gone to another ward\n"
+}
+
+test "the treasurer is warned when a lost heading bills the wrong ward" with scenarios {
+  heading = each("२ नं.", "2 vrd")
+  with_sample(() => {
+    stdout = """
+      Use in 2083-07
+
+      ward  house  reading  use  total  max  basis      name
+         1      1     1075   75     75  100  read       Sita
+         1      2             0      0  100  estimated  Hari
+         2      1             0      0  100  estimated  Maya
+
+      """
+    expect run_village(two_wards, ["ward 1\n1 locked\n2 2040\n{heading}\n1 1075"])
+      == CommandResult { exit_code: 1, stdout, stderr: no_heading("round0", 2) }
+  })
+}
+
+test "the treasurer is warned of a heading that's a note, misnumbered or missing" with scenarios {
+  heading = each("# ward 2", "ward 1", "")
+  with_sample(() => {
+    stdout = """
+      Use in 2083-07
+
+      ward  house  reading  use  total  max  basis      name
+         1      1             0      0  100  estimated  Sita
+         1      2     2040   40     40  100  read       Hari
+         2      1             0      0  100  estimated  Maya
+
+      """
+    expect run_village(two_wards, ["ward 1\n1 1020\n2 2040\n{heading}\n1 1075"])
+      == CommandResult { exit_code: 1, stdout, stderr: no_heading("round0", 2) }
+  })
+}
+
+test "a bare heading, a ward with nobody to bill and an earlier round need no warning"
+    with scenarios {
+  with_sample(() => {
+    rounds = ["ward 1\n1 1020\n2 2040", "वडा २\nward 1\n1 1045\n2 2070"]
+    stdout = """
+      Use in 2083-08
+
+      ward  house  reading  use  total  max  basis      name
+         1      1     1045   25     45  100  read       Sita
+         1      2     2070   30     70  100  read       Hari
+         2      1             0      0  100  estimated  Maya
+
+      """
+    expect run_village(two_wards + ["3,1,Pemba,4,100,2083-08,0"], rounds)
+      == CommandResult { stdout }
+  })
+}
+
+test "a round for which nobody went needs no headings" with scenarios {
+  with_sample(() => {
+    rounds = ["ward 1\n1 1020\n2 2040\nward 2\n1 1075", "\n# landslide, nobody went"]
+    stdout = """
+      Use in 2083-08
+
+      ward  house  reading  use  total  max  basis      name
+         1      1            20     40  100  estimated  Sita
+         1      2            40     80  100  estimated  Hari
+         2      1            45     90  100  estimated  Maya
+
+      """
+    expect run_village(two_wards, rounds) == CommandResult { stdout }
+  })
+}
+
 test "unusable input gives a reason and no figures" with scenarios {
   (arguments, message) = each(
     ("register.csv lost", "lost: no such file or folder"),
