@@ -522,7 +522,7 @@ test "each line is quoted under its own house, sets its maximum, or is named as 
     open = [(2, 1), (1, 2), (1, 1)]
     rows = open.map(((ward, house)) => "{ward},{house},A,4,9,2083-1,0\n").join("")
     write_file("homes", "ward,house,name,digits,max,opened,reading\n{rows}2,2,A,4,9,2083-2,0")
-    var text = "month 2083-2\n", ward = 0, left_out = List<Text>()
+    var text = "month 2083-2\n", ward = 0, headed = List<Int>(), left_out = List<Text>()
     var quoted = open.map(address => "House {address.1}, A"), maximums = [9, 9, 9]
     for at, (line, is_devanagari) in lines {
       typed: Text = if is_devanagari { in_devanagari(line.typed()) } else { line.typed() }
@@ -531,6 +531,7 @@ test "each line is quoted under its own house, sets its maximum, or is named as 
         :note | :month_again => continue
         :heading(number, _) => {
           ward = number
+          headed.push(number)
           continue
         }
         :bad_heading(_, _) => ward = 0
@@ -551,11 +552,59 @@ test "each line is quoted under its own house, sets its maximum, or is named as 
 
     write_file("round", text)
     outcome = run_command("homes round")
-    expect outcome.exit_code == if left_out.is_empty() { 0 } else { 1 }
-    expect outcome.stderr.lines().map(line => Text(line.cut_last(':').0)) == left_out
+    nobody_went = lines.all(((line, _)) => line is :note | :month_again)
+    unheaded = [2, 1].filter(number => not nobody_went and not headed.has(number))
+    warnings = unheaded.map(number => no_heading("round", number)).join("")
+    expect outcome.exit_code == if left_out.is_empty() and unheaded.is_empty() { 0 } else { 1 }
+    expect outcome.stderr.ends_with(warnings)
+    expect outcome.stderr.trim_suffix(warnings).lines().map(line => Text(line.cut_last(':').0))
+      == left_out
     printed = outcome.stdout.lines().map(line => line.trim())
     expect printed[3..6].map(row => row.words().list()[4].to_int() else 0) == maximums
     expect printed.filter(line => line.starts_with("House") or line.starts_with("Line")).join("|")
       == quoted.join("|")
+  })
+}
+
+type Heading = right | only_number | beyond_recognition | note | remark | missing | numbered(Small)
+
+fn Heading.typed(self, ward: Int) -> Text {
+  match self {
+    :right => "ward {ward}"
+    :only_number => "{ward} नं."
+    :beyond_recognition => "{ward} vrd"
+    :note => "# ward {ward}"
+    :remark => "1 locked, on to ward {ward}"
+    :missing => ""
+    :numbered(other) => "ward {other}"
+  }
+}
+
+test "each ward with someone to bill is warned of just when its heading is lost, however that was" (
+  headings: [Heading; 3],
+  are_open: [Bool; 3],
+  is_latest_first: Bool,
+) with scenarios {
+  with_sample(() => {
+    // Each ward has houses 1 to 3, so a heading that passes for a house's line isn't left out.
+    var homes = "ward,house,name,digits,max,opened,reading\n", text = "month 2083-3\n"
+    var expected = ""
+    for at, heading in headings {
+      ward = at + 1
+      opened = if are_open[at] { 1 } else { 3 }
+      for house in 1..=3 { homes.add("{ward},{house},A,4,100,2083-{opened},0\n") }
+      text.add("{heading.typed(ward)}\n1 {ward * 10}\n")
+      has_heading =
+        heading is :right or headings.any(other => other is :numbered(number) and number == ward)
+      if are_open[at] and not has_heading { expected.add(no_heading("latest", ward)) }
+    }
+
+    write_file("homes", homes)
+    write_file("earlier", "month 2083-2\nward 1")
+    write_file("latest", text)
+    files: Str = if is_latest_first { "latest earlier" } else { "earlier latest" }
+    outcome = run_command("homes {files}")
+    expect outcome.stderr.lines().filter(line => not line.contains("left out")) == expected.lines()
+    expect outcome.exit_code == if outcome.stderr.is_empty() { 0 } else { 1 }
   })
 }
