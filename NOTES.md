@@ -13,9 +13,6 @@ SPEC.md is a brief, so these were decided without the owner.
   maximum covers most of the dial, and a slightly low number would pass as a whole turn. So a
   rollover of more than half the dial also has to be `confirmed`.
 - **Whose walking order?** That of the register's rows, since a missed house has no place in a round.
-- **Should any garbled line end its ward?** It doesn't, so after a heading such as `२ नं.` or `2 vrd`,
-  a reading can be billed to the ward before, with exit code 0. So it can after `# ward 2`, which is a
-  note. Ending the ward there would keep rule 7, but each garbled line would leave out those below it.
 - **Should a replacement that was left out hold back later readings?** It doesn't, since its house
   may not be known. If nobody mends that round, `30` on the new meter is billed as a rollover from
   the old one's 9950, against rule 4. The alternative is to hold back that house number in every ward.
@@ -38,6 +35,7 @@ SPEC.md is a brief, so these were decided without the owner.
    visit again, in walking order.
 6. A number means the same in Devanagari digits, Western digits or a mix.
 7. No typed line is dropped in silence, or put in a ward whose heading it wasn't under.
+8. If the latest round has readings but no heading for my ward, the treasurer is warned.
 
 ## Other rules
 - An estimate is the monthly average between the last two real readings, rounded down and capped at
@@ -53,6 +51,8 @@ SPEC.md is a brief, so these were decided without the owner.
   with a number, if the next word may be "ward" mistyped, or if it's garbled and has such a word.
 - A report of a replacement that has such a word, or a `locked` with a heading straight after it,
   counts for its house, and the lines below it are left out in the same way.
+- No other garbled line ends its ward, not even `२ नं.` or `2 vrd`. A lost heading is never guessed.
+- Wards with no heading are named in walking order, after the lines that were left out.
 - All that follows `#` is a note, even at the start of a line. A line with only a note or punctuation
   is blank. One with only words such as "house" or "meter" is named, but doesn't end its ward.
 - A round's line ends at CR LF, or at any white space other than a space or a tab.

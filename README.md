@@ -38,7 +38,9 @@ so correcting an old round or the register reworks the months after it. Then bil
 its `total` less what it has already been billed.
 
 The exit code is 0 if all is well, even with meters to visit again. It's 1 if lines of the latest round
-were left out, which are named on standard error, 2 if the input can't be used, and 3 if output was lost.
+were left out, or if it has no heading for a ward with someone to bill. Standard error names those lines
+and wards. Mend a lost heading before billing, since its readings may have gone to another ward. The
+code is 2 if the input can't be used, and 3 if output was lost.
 
 ## The register
 
@@ -54,6 +56,7 @@ the opening reading, taken in the Bikram Sambat month `opened`. A spreadsheet ma
 ## A round
 
 One UTF-8 file for each month, with no month skipped. If nobody went, a file with just the month will do.
+Otherwise give every ward its heading, with nothing under it if the ward wasn't visited.
 
 | English | Nepali | Meaning |
 |-|-|-|
@@ -79,6 +82,9 @@ of households, lines and months:
 - **Lines.** Each line is blank or a heading, or reaches an open household in the ward whose heading
   it's under, or is among the lines left out. A house gets all of its own lines and no others, and no
   address is in the register twice.
+- **Headings.** The wards to warn of are just those with a household to bill and no heading in the
+  round, once each. There are none if it has only its month, notes and blank lines. Picking the
+  latest round for this, and printing the warning, are only tested.
 - **Several lines about one house.** Neither their order matters, nor how often one is repeated. A
   number is used if every other line repeats it or gives way to it, and not otherwise. A report of a
   replacement never gives way to a plain reading.
@@ -119,3 +125,5 @@ Some slips can't be told from what was meant:
 - If a ward's heading is missing, has the wrong number, or is part of a note or of the remark on a
   `locked` line, the lines below it go to the wrong ward. So they do if it begins with its number and
   "ward" is left out or beyond recognition, as in `२ नं.` or `2 vrd`, which pass for house 2's line.
+  The warning doesn't move them back, and is only given for the latest round. A lost heading goes
+  unnoticed if the ward has another in that round.

@@ -281,3 +281,43 @@ pub proof fn no_line_is_lost(households: [Household], text: Str) {
     }
   }
 }
+
+spec fn is_billed(ward: Size, month: Month, households: [Household]) -> Bool {
+  any household in households {
+    household.address.ward == ward and household.opened.count < month.count
+  }
+}
+
+// The wards that have someone to bill and no heading in the round, in walking order. A heading that
+// was lost would have sent their readings to the ward before.
+pub fn wards_without_heading(households: [Household], typed: Round) -> List<Size> {
+  claim result.all_distinct(ward => ward)
+  claim every ward: Size {
+    result.has(ward)
+      == (not typed.is_empty()
+        and not typed.wards.has(ward)
+        and is_billed(ward, typed.month, households))
+  }
+
+  if typed.is_empty() { return [] }
+  var wards = Set<Size>()
+  for household in households {
+    ward = household.address.ward
+    if is_open(household, typed.month) and not typed.wards.has(ward) { wards.add(ward) }
+  }
+
+  wards.keys()
+}
+
+// However a heading was lost, its ward is named if it has someone to bill. No other ward is, and
+// none is if nobody went.
+pub proof fn no_ward_is_lost(households: [Household], text: Str, ward: Size) {
+  claim if round.parse(text) returns typed
+      and round.understand(text) returns lines
+      and wards_without_heading(households, typed) returns named {
+    named.has(ward)
+      == (not placing.has_heading(ward, lines)
+        and (any next in lines { next.meaning is not :blank | :month(_) })
+        and is_billed(ward, typed.month, households))
+  }
+}

@@ -63,6 +63,18 @@ fn warn_of_strays(households: [Household], files: [cli.File], rounds: [Round]) -
   has_strays
 }
 
+// Names each ward that the latest round has no heading for, and returns whether there were any.
+fn warn_of_lost_headings(households: [Household], files: [cli.File], rounds: [Round]) -> Bool {
+  latest = rounds.find_max_by(typed => typed.month.count) else panic("there's at least one round")
+  name = files[latest].text()
+  wards = book.wards_without_heading(households, rounds[latest])
+  for ward in wards {
+    warn("{name}: no heading for ward {ward}, so its readings may have gone to another ward")
+  }
+
+  not wards.is_empty()
+}
+
 fn render(page: book.Page, output: Output) -> Text {
   match output {
     :both => "{report.use_table(page)}\n{revisits.list(page)}"
@@ -83,12 +95,13 @@ fn run(options: Options) -> u8 {
   }
 
   has_strays = warn_of_strays(households, options.rounds, rounds)
+  has_lost_headings = warn_of_lost_headings(households, options.rounds, rounds)
   page = book.latest_page(households, rounds) catch e { fail Refusal { message: "{e}" } }
   io.write_stdout(render(page, options.print)) catch e {
     return io.report(3, "meterbook: the output is incomplete: {e}")
   }
 
-  if has_strays { 1 } else { 0 }
+  if has_strays or has_lost_headings { 1 } else { 0 }
 }
 
 fn main() -> u8 {

@@ -75,7 +75,7 @@ test "the CSV keeps a credit as a number, and doesn't let a name run as a formul
 
 test "a line that's left out is named, and the rest is still worked out" with scenarios {
   with_sample(() => {
-    write_file("pus", "2083 Pus\nward 3\n70 12\n7 12\n")
+    write_file("pus", "2083 Pus\nward 3\n70 12\n7 12\nward 1\n")
     write_file("magh", "2083 Magh\n")
     latest = run_command("{earlier} pus")
     expect latest.exit_code == 1 and latest.stdout.contains("rollover")

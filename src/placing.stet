@@ -16,6 +16,10 @@ pub spec fn ward_over(at: Int, lines: [Understood]) -> Size? {
   }
 }
 
+pub spec fn has_heading(ward: Size, lines: [Understood]) -> Bool {
+  any next in lines { next.meaning == :ward(ward) }
+}
+
 // The house that a line is about.
 pub spec fn address_at(at: Int, lines: [Understood]) -> Address? {
   ward = try ward_over(at, lines)

@@ -29,6 +29,7 @@ pub table Problem | message: Str {
 
 pub data Round {
   month: Month,
+  wards: Set<Size> = Set(),  // those that have a heading
   entries: Map<Address, List<Entry>> = Map(),
   declarations: Map<Address, Declaration> = Map(),
   strays: List<Stray> = [],
@@ -226,6 +227,13 @@ pub fn parse(text: Str) -> Round {
   spec all = understand(text)
   claim succeeds == (month_of(all) succeeds)
   claim if succeeds { result.month == month_of(all) }
+  claim if succeeds {
+    every number: Size { result.wards.has(number) == placing.has_heading(number, all) }
+  }
+
+  claim if succeeds {
+    result.is_empty() == every next in all { next.meaning is :blank | :month(_) }
+  }
 
   // A house gets every line about it that's under its ward's heading, and no other.
   claim if succeeds { placing.has_own_lines(result, all.size, all) }
@@ -240,6 +248,12 @@ pub fn parse(text: Str) -> Round {
   var round = Round { month: month_of(lines) }, ward: Size? = none
   for at, next in lines {
     invariant ward == placing.ward_over(at, lines)
+    invariant ward is none or not round.wards.is_empty()
+    invariant every number: Size {
+      round.wards.has(number) == placing.has_heading(number, lines[..at])
+    }
+
+    invariant round.is_empty() == every done in lines[..at] { done.meaning is :blank | :month(_) }
     invariant placing.has_own_lines(round, at, lines)
     invariant round.strays == placing.strays_in(at, lines)
     invariant every earlier in 0..at { placing.is_placed(earlier, lines, round) }
@@ -247,7 +261,10 @@ pub fn parse(text: Str) -> Round {
     line = next.line
     match (next.meaning, ward) {
       (:blank | :month(_), _) => {}
-      (:ward(number), _) => ward = number
+      (:ward(number), _) => {
+        ward = number
+        round.wards.add(number)
+      }
       (:visit(house, said, is_doubtful), some(current)) => {
         address = Address { ward: current, house }
         round.entries.get_or_insert(address, []).push(Entry { line, visit: said })
@@ -269,6 +286,9 @@ pub fn parse(text: Str) -> Round {
 
   round
 }
+
+// Whether it has only its month, notes and blank lines. With no heading, any other line is a stray.
+pub fn Round.is_empty(self) -> Bool { @wards.is_empty() and @strays.is_empty() }
 
 // The lines that are about a house, in no particular order.
 pub fn Round.house_lines(self) -> List<(Address, Line)> {
