@@ -188,6 +188,46 @@ test "a round for which nobody went needs no headings" with scenarios {
   })
 }
 
+test "a replacement that's typed again is a plain reading, and agrees with one" with scenarios {
+  with_sample(() => {
+    rows = ["1,7,Sita", "1,8,Hari", "1,9,Maya"].map(house => "{house},4,100,2083-06,40")
+    rounds = [
+      "ward 1\n7 replaced 60 0 18\n8 replaced 60 0 18\n9 replaced 60 0 18",
+      "ward 1\n7 replaced 60 0 30\n8 replaced 61 0 30\n९ मिटर फेरियो ६० ० ३०\n9 0030",
+    ]
+    stdout = """
+      Use in 2083-08
+
+      ward  house  reading  use  total  max  basis     name
+         1      7     0030   12     50  100  read      Sita
+         1      8     0030   73    111  100  replaced  Hari
+         1      9     0030   12     50  100  read      Maya
+
+      """
+    expect run_village(rows, rounds) == CommandResult { stdout }
+  })
+}
+
+test "a repeat keeps \"confirmed\", ignores \"digits\" and holds nothing back" with scenarios {
+  with_sample(() => {
+    rows = ["1,7,Sita", "1,8,Hari"].map(house => "{house},4,100,2083-06,3120")
+    rounds = [
+      "ward 1\n7 replaced 3140 0 18\n8 replaced 3140 0 18",
+      "ward 1\n7 0050\n8 replaced 3140 0 500",
+      "ward 1\n7 replaced 3140 0 85 digits 5 confirmed\n8 0085",
+    ]
+    stdout = """
+      Use in 2083-09
+
+      ward  house  reading  use  total  max  basis                        name
+         1      7     0085   35    105  100  confirmed                    Sita
+         1      8     0085   29    105  100  read (67 less 38 estimated)  Hari
+
+      """
+    expect run_village(rows, rounds) == CommandResult { stdout }
+  })
+}
+
 test "unusable input gives a reason and no figures" with scenarios {
   (arguments, message) = each(
     ("register.csv lost", "lost: no such file or folder"),
