@@ -351,8 +351,8 @@ test "at each true reading, the bills so far add up to what was really used" (
 }
 
 // In this busier village, households go over their maximums, change them and open late, and the
-// reader types several lines about one house. It too calls nothing of the program's. Eight months'
-// use or maximum is well under half of the shortest dial.
+// reader types several lines about one house, and reuses old ones. It too calls nothing of the
+// program's. Eight months' use or maximum is well under half of the shortest dial.
 type HeavyUse = Int where 0 <= it <= 250
 type Limit = Int where 0 <= it <= 200
 type DialLength = Int where 4 <= it <= 6
@@ -375,6 +375,7 @@ data BusyMonth {
   typing: Typing,
   new_maximum: Limit?,
   new_meter: Fitting?,
+  reuses_line: Bool,
   is_reversed: Bool,
   is_devanagari: Bool,
 }
@@ -392,6 +393,7 @@ data BusyHouse {
   used: Int = 0,
   billed: Int = 0,
   average: Int = 0,
+  billed_swap: (Int, Int)? = none,
 
   // These are since its last real reading. `swap` is the old dial's end and the new one's start.
   months: Int = 0,
@@ -422,7 +424,8 @@ fn BusyHouse.live(edit self, month: BusyMonth) -> List<Text> {
   }
 
   @run_meter(month.used - month.used / 2)
-  truth: Text = match @swap {
+  typed_swap = if @swap is none and month.reuses_line { @billed_swap } else { @swap }
+  truth: Text = match typed_swap {
     some((old_final, new_start)) => "replaced {old_final} {new_start} {@dial} digits {@digits}"
     none => "{@dial}"
   }
@@ -466,6 +469,7 @@ fn BusyHouse.bill(edit self, typing: Typing) -> (Text, Bool) {
   }
 
   average = @unsettled / @months
+  @billed_swap = @swap else @billed_swap
   self = BusyHouse { ..self, average, months: 0, unsettled: 0, has_wrapped: false, swap: none }
   ("{@ward} {@number} {@dial.zero_pad(@digits)} {use} {@used} {@maximum}", true)
 }

@@ -1,4 +1,5 @@
 import ./register
+import ./report
 import ./round
 
 const heading = "ward,house,name,digits,max,opened,reading\n"
@@ -88,6 +89,52 @@ test "a believed slip is suspected until the dial passes it, on either side of z
   slip = (9950 + max(first, second)) % 10_000
   truth = (9950 + min(first, second)) % 10_000
   expect list_after(["1 {slip}", "1 {truth}"]).contains("last reading may have been too high")
+}
+
+type LaterLine =
+  | reading(Step, is_confirmed: Bool)
+  | repeat(Typed, digits: dial.Digits?, is_confirmed: Bool)
+  | locked
+  | garbled
+  | garbled_replacement
+  | doubted_replacement
+
+type LaterLines = List<LaterLine> where it.size <= 3
+type LaterMonths = List<LaterLines> where it.size <= 6
+
+fn LaterLine.typed(self, is_plain: Bool) -> Text {
+  line: Text = match self {
+    :reading(shows, _) => "1 {shows}"
+    :repeat(shows, _, _) if is_plain => "1 {shows}"
+    :repeat(shows, none, _) => "1 replaced 9960 0 {shows}"
+    :repeat(shows, some(digits), _) => "1 replaced 9960 0 {shows} digits {digits}"
+    :locked => "1 locked"
+    :garbled => "1 5o"
+    :garbled_replacement => "1 replaced"
+    :doubted_replacement => "1 replaced 9960 1 0"
+  }
+
+  if self is :reading(_, true) | :repeat(_, _, true) { "{line} confirmed" } else { line }
+}
+
+// All that's printed after a believed replacement and these months, apart from the quoted lines.
+fn printed_after(months: [LaterLines], is_plain: Bool) -> Text {
+  var typed: List<Text> = ["1 replaced 9960 0 18"]
+  for lines in months {
+    typed.push(lines.map(line => line.typed(is_plain)).join("\n"))
+  }
+
+  page = page_after(typed.map(text => text[..]))
+  printed = report.use_table(page) + list(page)
+  printed.lines().filter(line => not line.starts_with("    Line ")).join("\n")
+}
+
+test "a repeat gets a plain reading's figures and advice, whatever lines are around it" (
+  months: LaterMonths,
+) {
+  for count in 0..=months.size {
+    expect printed_after(months[..count], false) == printed_after(months[..count], true)
+  }
 }
 
 expect not list_after(["1 locked \u{1b}[2J"]).contains("\u{1b}")
