@@ -16,8 +16,9 @@ SPEC.md is a brief, so these were decided without the owner.
 - **Should a replacement that was left out hold back later readings?** It doesn't, since its house
   may not be known. If nobody mends that round, `30` on the new meter is billed as a rollover from
   the old one's 9950, against rule 4. The alternative is to hold back that house number in every ward.
-- **Should a replacement that repeats an earlier one be refused?** It isn't, since a meter can be
-  replaced twice. From 0040, `replaced 60 0 18` and then `replaced 60 0 30` bill 72 units for 12.
+- **Can a garbled line be a repeat?** It can't, since its numbers are only a guess. So after
+  `7 replaced 60 0 18`, `7 60 0 30` or `7 replaced 60 0 30.5` still reports a new meter, and holds
+  back later readings until it's corrected. The list to visit again says so.
 - **Should the same number twice overrule an earlier slip?** It doesn't. If 4590 was typed for 4509
   and the house then stands empty, it's estimated at 90 a month until that round is corrected.
 - **Should `confirmed` have a limit?** A higher reading has none, so one line can bill most of a dial.
@@ -36,12 +37,15 @@ SPEC.md is a brief, so these were decided without the owner.
 6. A number means the same in Devanagari digits, Western digits or a mix.
 7. No typed line is dropped in silence, or put in a ward whose heading it wasn't under.
 8. If the latest round has readings but no heading for my ward, the treasurer is warned.
+9. Typing my latest replacement again bills just what the plain reading would.
 
 ## Other rules
 - An estimate is the monthly average between the last two real readings, rounded down and capped at
   the maximum. With only the opening reading to go by, it's zero.
 - A replacement's two dials share one maximum. Until a reported replacement is believed, the house's
   plain readings are estimated. A garbled line with three numbers after the house's counts as a report.
+- A repeat is a plain reading before a house's lines are compared. So it doesn't settle a later
+  report of a new meter. An older replacement, or one that was never believed, can't be repeated.
 - "New" reports a replacement too, except in `new max 150`, or on a `locked` line that has no number
   and doesn't mention the meter. Three numbers on a `locked` line count if it mentions the meter.
 - If lines about one house disagree, none is used, whatever their order. But any line outranks

@@ -70,8 +70,10 @@ Otherwise give every ward its heading, with nothing under it if the ward wasn't 
 | `7 max 150` | `७ सीमा १५०` | A new maximum, from this round on |
 | `7 0012 # dog` | `७ ००१२ # कुकुर` | A note |
 
-Once a replacement has been believed, type plain readings of the new meter. If an old meter's dial is
-dead, give its last real reading as its end.
+Once a replacement has been believed, type plain readings of the new meter. A line with the same old
+end and new start as the house's latest believed replacement is a repeat. It counts as a plain reading
+of its third number, keeping any `confirmed` and ignoring any `digits`. If an old meter's dial is dead,
+give its last real reading as its end.
 
 ## What's proved, and what's only tested
 
@@ -101,6 +103,8 @@ of households, lines and months:
   from.
 - **New meters.** After a report of a replacement reaches its house and isn't believed, no plain
   reading counts until one is believed.
+- **Repeats.** A line that repeats the latest believed replacement, however old, counts as its plain
+  reading, both against the house's other lines and in that month's figures and later ones.
 - **Visits.** The list has each household without a real reading once, in the register's order, and
   no other.
 - **Numbers.** A run of digits has its decimal value, whichever script each digit is in, up to 2^56.
@@ -120,7 +124,8 @@ Some slips can't be told from what was meant:
   those readings, which could bill nearly a whole turn of the dial.
 - A new meter looks like a rollover if the old dial was near its end, and the replacement wasn't
   reported, or its line was left out or not recognized. So mend lines that are left out.
-- A replacement that's typed again in a later month is taken for a second one.
+- A real second replacement with the same old end and new start as the one before passes for a repeat.
+  An older replacement than the latest, if it's typed again, is taken for a new one.
 - A dial that goes all the way around between two real readings loses that turn.
 - If a ward's heading is missing, has the wrong number, or is part of a note or of the remark on a
   `locked` line, the lines below it go to the wrong ward. So they do if it begins with its number and

@@ -1,5 +1,5 @@
 // One household's account, which turns each month's visit into that month's use.
-import ./dial { Doubt, Meter, Movement, Sighting }
+import ./dial { Doubt, Meter, Movement, Replacement, Sighting }
 
 // Units a month. No dial counts higher.
 pub type Maximum = Int where 0 <= it <= 999_999_999
@@ -29,6 +29,9 @@ pub type Account {
   pub readonly metered: Int = 0,            // all that the dials have shown
   pub readonly total: Int = 0,              // the sum of every month's use
 
+  // The latest replacement that was believed, however long ago.
+  pub readonly replacement: Replacement? = none,
+
   // A replacement was reported and not believed, so `meter` may no longer be the one on the wall.
   pub readonly awaits_replacement: Bool = false,
 }
@@ -57,6 +60,14 @@ pub fn reports_replacement(visit: Visit) -> Bool {
   }
 
   visit is :seen(:replacement(_), _) | :garbled_replacement
+}
+
+// What one line counts as. The latest replacement, typed again, is just a plain reading.
+pub fn Account.interpret(self, said: Visit) -> Visit {
+  :seen(:replacement(change), is_confirmed) = said else return said
+  latest = @replacement else return said
+  is_repeat = change.old_final == latest.old_final and change.new_start == latest.new_start
+  if is_repeat { :seen(:reading(change.new_now), is_confirmed) } else { said }
 }
 
 fn Account.assess(self, visit: Visit) -> Basis {
@@ -118,6 +129,14 @@ pub fn Account.close_month(edit self, visit: Visit) -> Use {
     == (result.basis is :estimated(_)
       and (before.awaits_replacement or visit is :seen(:replacement(_), _) | :garbled_replacement))
 
+  // A replacement is remembered from when it's believed until another one is.
+  claim @replacement
+    == if result.basis is :real(_) and visit is :seen(:replacement(change), _) {
+      some(change)
+    } else {
+      before.replacement
+    }
+
   basis = @assess(visit)
   match basis {
     :real(moved) => {
@@ -128,6 +147,7 @@ pub fn Account.close_month(edit self, visit: Visit) -> Use {
       @metered += moved.units
       @total += units
       @awaits_replacement = false
+      if visit is :seen(:replacement(change), _) { @replacement = change }
       Use { units, basis }
     }
     :estimated(_) => {

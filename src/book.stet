@@ -75,14 +75,20 @@ pub spec fn Statement.shows(self, before: Ledger, after: Ledger) -> Bool {
 
 fn statement(household: Household, edit account: Account, typed: Round) -> Statement {
   claim result.household == household
-  claim result.visit == ledger.visit_to(household.address, typed)
+  claim result.visit == ledger.of(old account).visit_to(household.address, typed)
   claim ledger.of(account) == ledger.of(old account).after_round(household.address, typed)
   claim result.shows(ledger.of(old account), ledger.of(account))
+
+  // The same change of meter is never billed twice running.
+  claim if result.visit is :seen(:replacement(change), _)
+      and (old account).replacement is some(billed) {
+    change.old_final != billed.old_final or change.new_start != billed.new_start
+  }
 
   var lines = List<Line>(), visits = List<Visit>()
   if typed.entries.get(household.address) is some(entries) {
     lines = entries.map(entry => entry.line)
-    visits = entries.map(entry => entry.visit)
+    visits = entries.map(entry => account.interpret(entry.visit))
   }
 
   if typed.declarations.get(household.address) is some(declared) {

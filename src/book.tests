@@ -38,6 +38,42 @@ test "a new meter isn't taken for a rollover because the old one was said to hav
   expect figures([report, baisakh]).starts_with("Sita 0/0")
 }
 
+// Sita's use and total after these months' lines.
+fn sita_after(months: [Str]) -> Text {
+  var rounds: List<Round> = [round.parse("month 2083-12\nward 2\n1 9950")]
+  for at, lines in months {
+    rounds.push(round.parse("month 2084-{at + 1}\nward 2\n{lines}"))
+  }
+
+  row = latest_page(village(), rounds).statements[0]
+  "{row.use.units}/{row.total}"
+}
+
+const fitted = "1 replaced 9960 0 18"
+
+test "only the latest replacement that was believed can be repeated" {
+  expect sita_after([fitted, "1 replaced 20 0 5", "1 replaced 20 0 9"]) == "4/39"
+  expect sita_after(["1 replaced 9960 0 500", "1 replaced 9960 0 50"]) == "60/60"
+  expect sita_after(["1 replaced 20 0 5", "1 replaced 10 0 5", "1 replaced 20 0 9"]) == "24/109"
+  expect sita_after(["1 replaced 20 0 5", "1 replaced 20 1 9"]) == "23/98"
+}
+
+test "a repeat doesn't settle a later report of a new meter" {
+  expect sita_after([fitted, "1 replaced", "1 replaced 9960 0 30 confirmed"]) == "28/84"
+}
+
+test "a real second replacement with the same two numbers passes for a repeat" {
+  expect sita_after(["1 replaced 1 0 0", "1 replaced 1 0 0"]) == "0/51"
+
+  // The number seems to go down, so the month is estimated.
+  expect sita_after(["1 replaced 1 0 1", "1 replaced 1 0 0 confirmed"]) == "52/104"
+}
+
+test "a garbled line isn't taken for a repeat, so it holds back later readings" {
+  line = each("1 9960 0 30", "1 replaced 9960 0", "1 replaced 9960 0 72057594037927937")
+  expect sita_after([fitted, line, "1 40"]) == "28/84"
+}
+
 test "every month needs exactly one round" {
   (rounds, complaint): (List<Str>, Str) = each(
     ([baisakh], "there's no round for 2083-12."),

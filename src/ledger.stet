@@ -2,7 +2,7 @@
 // claims use this. It's kept apart from the code that it checks, so that one slip can't change
 // both.
 import ./account { Account, Visit }
-import ./dial { Meter }
+import ./dial { Meter, Replacement }
 import ./register { Address, Household }
 import ./round { Round }
 
@@ -14,6 +14,7 @@ pub spec data Ledger {
   unread: Int = 0,     // months since then
   estimated: Int = 0,  // for those months together
   awaits_replacement: Bool = false,
+  replacement: Replacement? = none,  // the latest that was believed
 }
 
 pub spec fn Ledger.total(self) -> Int { @metered + @estimated }
@@ -27,6 +28,7 @@ pub spec fn of(account: Account) -> Ledger {
     unread: account.estimates.size,
     estimated: account.estimates.sum(),
     awaits_replacement: account.awaits_replacement,
+    replacement: account.replacement,
   }
 }
 
@@ -45,7 +47,13 @@ pub spec fn Ledger.after_visit(self, visit: Visit) -> Ledger {
       }
     }
 
-    return Ledger { maximum: @maximum, meter, metered: @metered + shown, average: shown / months }
+    return Ledger {
+      maximum: @maximum,
+      meter,
+      metered: @metered + shown,
+      average: shown / months,
+      replacement: if sighting is :replacement(change) { some(change) } else { @replacement },
+    }
   }
 
   Ledger {
@@ -56,10 +64,21 @@ pub spec fn Ledger.after_visit(self, visit: Visit) -> Ledger {
   }
 }
 
+// A line with the old end and the new start of the latest replacement reads its third number.
+pub spec fn Ledger.counts_as(self, said: Visit) -> Visit {
+  if said is :seen(:replacement(change), is_confirmed)
+      and @replacement?.old_final == change.old_final
+      and @replacement?.new_start == change.new_start {
+    :seen(:reading(change.new_now), is_confirmed)
+  } else {
+    said
+  }
+}
+
 // What all of a round's lines about one house come to.
-pub spec fn visit_to(address: Address, typed: Round) -> Visit {
+pub spec fn Ledger.visit_to(self, address: Address, typed: Round) -> Visit {
   entries = typed.entries.get(address) else return :missed
-  round.settled(entries.map(entry => entry.visit))
+  round.settled(entries.map(entry => @counts_as(entry.visit)))
 }
 
 pub spec fn Ledger.after_round(self, address: Address, typed: Round) -> Ledger {
@@ -69,7 +88,7 @@ pub spec fn Ledger.after_round(self, address: Address, typed: Round) -> Ledger {
     @maximum
   }
 
-  Ledger { ..self, maximum }.after_visit(visit_to(address, typed))
+  Ledger { ..self, maximum }.after_visit(@visit_to(address, typed))
 }
 
 pub spec fn round_for(month: Int, rounds: [Round]) -> Round? {

@@ -269,6 +269,12 @@ data TrueHouse {
   dial: Position,
   used: Int = 0,
   unreported_swap: (Position, Position)? = none,  // the old dial's end, and the new one's start
+  latest_swap: (Int, Int)? = none,
+}
+
+// Where a new meter starts. With both numbers of the swap before, it would pass for a repeat.
+fn distinct_start(old_final: Int, start: Int, before: (Int, Int)?) -> Int {
+  if before == (old_final, start) { (start - 1).abs() } else { start }
 }
 
 // Lives through a month. Returns what the reader types, and whether it's a true reading.
@@ -282,7 +288,9 @@ fn TrueHouse.live(edit self, month: HouseMonth) -> (Text, Bool) {
     :locked => return ("1 locked", false)
     :missed => return ("", false)
     :wild_slip => return ("1 {(@dial + 5000) % 10_000}", false)
-    :swapped_meter(start, is_reported_badly) if @unreported_swap is none => {
+    :swapped_meter(drawn, is_reported_badly) if @unreported_swap is none => {
+      start = Position(distinct_start(@dial, drawn, @latest_swap))
+      @latest_swap = (@dial, start)
       @unreported_swap = (@dial, start)
       @dial = start
       if is_reported_badly { return ("1 replaced {start}", false) }
@@ -417,7 +425,8 @@ fn BusyHouse.live(edit self, month: BusyMonth) -> List<Text> {
   @months += 1
   @run_meter(month.used / 2)
   if month.new_meter is some(fitted) and @swap is none {
-    start = (-fitted.short_of_zero).floor_mod(10.pow(fitted.digits))
+    size = 10.pow(fitted.digits)
+    start = distinct_start(@dial, (-fitted.short_of_zero).floor_mod(size), @billed_swap)
     @swap = (@dial, start)
     @dial = start
     @digits = fitted.digits

@@ -60,8 +60,8 @@ test "a true reading that follows a slip across zero is traced to that slip" {
   expect listed.contains("9970 units") and listed.contains("last reading may have been too high")
 }
 
-test "a replacement that's typed again the next month is traced to the earlier round" {
-  listed = list_after(["1 replaced 9960 0 18", "1 replaced 9960 0 50"])
+test "an older replacement that's typed again is traced to the earlier round" {
+  listed = list_after(["1 replaced 9960 0 5", "1 replaced 10 0 18", "1 replaced 9960 0 50"])
   expect listed.contains("9992 units") and listed.contains("type just the new meter's reading")
 }
 
@@ -93,7 +93,7 @@ test "a believed slip is suspected until the dial passes it, on either side of z
 
 type LaterLine =
   | reading(Step, is_confirmed: Bool)
-  | repeat(Typed, digits: dial.Digits?, is_confirmed: Bool)
+  | repeat(Size, digits: dial.Digits?, is_confirmed: Bool)
   | locked
   | garbled
   | garbled_replacement
