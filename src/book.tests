@@ -62,6 +62,13 @@ test "a repeat doesn't settle a later report of a new meter" {
   expect sita_after([fitted, "1 replaced", "1 replaced 9960 0 30 confirmed"]) == "28/84"
 }
 
+test "a repeat ignores even a length that no dial has, and a new replacement doesn't" {
+  digits = each(0, 10)
+  expect sita_after([fitted, "1 replaced 9960 0 30 digits {digits}\n1 30"]) == "12/40"
+  expect sita_after([fitted, "1 replaced 9960 0 500 digits {digits} confirmed"]) == "482/510"
+  expect sita_after([fitted, "1 replaced 20 0 5 digits {digits}", "1 40"]) == "28/84"
+}
+
 test "a real second replacement with the same two numbers passes for a repeat" {
   expect sita_after(["1 replaced 1 0 0", "1 replaced 1 0 0"]) == "0/51"
 

@@ -93,7 +93,7 @@ test "a believed slip is suspected until the dial passes it, on either side of z
 
 type LaterLine =
   | reading(Step, is_confirmed: Bool)
-  | repeat(Size, digits: dial.Digits?, is_confirmed: Bool)
+  | repeat(Size, digits: Step?, is_confirmed: Bool)
   | locked
   | garbled
   | garbled_replacement
