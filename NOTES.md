@@ -18,7 +18,8 @@ SPEC.md is a brief, so these were decided without the owner.
   the old one's 9950, against rule 4. The alternative is to hold back that house number in every ward.
 - **Can a garbled line be a repeat?** It can't, since its numbers are only a guess. So after
   `7 replaced 60 0 18`, `7 60 0 30` or `7 replaced 60 0 30.5` still reports a new meter, and holds
-  back later readings until it's corrected. The list to visit again says so.
+  back later readings until it's corrected. The list to visit again says so. A repeat's `digits`
+  is ignored even if no dial has that length.
 - **Should the same number twice overrule an earlier slip?** It doesn't. If 4590 was typed for 4509
   and the house then stands empty, it's estimated at 90 a month until that round is corrected.
 - **Should `confirmed` have a limit?** A higher reading has none, so one line can bill most of a dial.

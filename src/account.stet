@@ -12,6 +12,7 @@ pub type Visit =
   | garbled
   | conflicting
   | garbled_replacement  // The meter was replaced, but its numbers can't be made out.
+  | impossible_digits(change: Replacement, is_confirmed: Bool)  // Only its `digits` is garbled.
 
 // Why a month has no real reading.
 pub type Reason = locked | missed | garbled | conflicting | unsettled_replacement | doubted(Doubt)
@@ -55,16 +56,21 @@ pub fn Account.estimate(self) -> Size { min(@monthly_average, @maximum) }
 pub fn reports_replacement(visit: Visit) -> Bool {
   // Other claims call this, so a slip here would change what they mean.
   claim result == match visit {
-    :seen(:replacement(_), _) | :garbled_replacement => true
+    :seen(:replacement(_), _) | :garbled_replacement | :impossible_digits(_, _) => true
     :seen(:reading(_), _) | :locked | :missed | :garbled | :conflicting => false
   }
 
-  visit is :seen(:replacement(_), _) | :garbled_replacement
+  visit is :seen(:replacement(_), _) | :garbled_replacement | :impossible_digits(_, _)
 }
 
 // What one line counts as. The latest replacement, typed again, is just a plain reading.
 pub fn Account.interpret(self, said: Visit) -> Visit {
-  :seen(:replacement(change), is_confirmed) = said else return said
+  (change, is_confirmed) = match said {
+    :seen(:replacement(typed), is_marked) | :impossible_digits(typed, is_marked) =>
+      (typed, is_marked)
+    else => return said
+  }
+
   latest = @replacement else return said
   is_repeat = change.old_final == latest.old_final and change.new_start == latest.new_start
   if is_repeat { :seen(:reading(change.new_now), is_confirmed) } else { said }
@@ -86,7 +92,7 @@ fn Account.assess(self, visit: Visit) -> Basis {
     :missed => :estimated(:missed)
     :garbled => :estimated(:garbled)
     :conflicting => :estimated(:conflicting)
-    :garbled_replacement => :estimated(:unsettled_replacement)
+    :garbled_replacement | :impossible_digits(_, _) => :estimated(:unsettled_replacement)
   }
 }
 
@@ -126,8 +132,7 @@ pub fn Account.close_month(edit self, visit: Visit) -> Use {
 
   // Only a believed replacement settles one that was reported.
   claim @awaits_replacement
-    == (result.basis is :estimated(_)
-      and (before.awaits_replacement or visit is :seen(:replacement(_), _) | :garbled_replacement))
+    == (result.basis is :estimated(_) and (before.awaits_replacement or reports_replacement(visit)))
 
   // A replacement is remembered from when it's believed until another one is.
   claim @replacement

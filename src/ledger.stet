@@ -66,7 +66,7 @@ pub spec fn Ledger.after_visit(self, visit: Visit) -> Ledger {
 
 // A line with the old end and the new start of the latest replacement reads its third number.
 pub spec fn Ledger.counts_as(self, said: Visit) -> Visit {
-  if said is :seen(:replacement(change), is_confirmed)
+  if said is :seen(:replacement(change), is_confirmed) | :impossible_digits(change, is_confirmed)
       and @replacement?.old_final == change.old_final
       and @replacement?.new_start == change.new_start {
     :seen(:reading(change.new_now), is_confirmed)

@@ -63,22 +63,21 @@ fn ward_heading(tokens: [Token]) -> Size? {
   }
 }
 
-fn replacement(tokens: [Token]) -> Replacement? {
-  match tokens {
-    [:number(old_final), :number(new_start), :number(new_now)] => {
-      Replacement { old_final, new_start, new_now }
+// Reads a replacement's three numbers, and any `digits`.
+fn replacement(tokens: [Token], is_confirmed: Bool) -> Visit {
+  [:number(old_final), :number(new_start), :number(new_now), ..] =
+    tokens else return :garbled_replacement
+  var change = Replacement { old_final, new_start, new_now }
+  match tokens[3..] {
+    [] => {}
+    [:keyword(:digits), :number(length)] => {
+      digits = Digits.of(length) else return :impossible_digits(change, is_confirmed)
+      change.digits = digits
     }
-    [
-      :number(old_final),
-      :number(new_start),
-      :number(new_now),
-      :keyword(:digits),
-      :number(digits),
-    ] => {
-      Replacement { old_final, new_start, new_now, digits: try Digits.of(digits) }
-    }
-    else => none
+    else => return :garbled_replacement
   }
+
+  :seen(:replacement(change), is_confirmed)
 }
 
 // Whether what follows the house number tells of a new meter. `typed` is the whole line.
@@ -100,11 +99,7 @@ fn visit(tokens: [Token], typed: Str) -> Visit {
   rest = tokens.filter(token => token is not :keyword(:confirmed | :replaced | :new))
   if tells_of_replacement(tokens, typed) {
     has_keyword = tokens.any(token => token is :keyword(:replaced | :new))
-    if has_keyword and replacement(rest) is some(change) {
-      return :seen(:replacement(change), is_confirmed)
-    }
-
-    return :garbled_replacement
+    return if has_keyword { replacement(rest, is_confirmed) } else { :garbled_replacement }
   }
 
   if tokens.has(:keyword(:locked)) { return :locked }

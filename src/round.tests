@@ -28,7 +28,6 @@ test "no number is guessed from a garbled line" {
       "12 replaced",
       "12 new meter 15",
       "12 replaced 4600.5 15",
-      "12 replaced 4600 0 15 digits 0",
       "12 replcaed 4600 0 15",
       "12 4600 0 15",
       "12 locked, new meter",
@@ -36,6 +35,8 @@ test "no number is guessed from a garbled line" {
       "१२ ताला, नयाँ १५",
     )
   ) == :garbled_replacement
+  expect said("12 replaced 4600 0 15 digits 0")
+    == :impossible_digits(Replacement { old_final: 4600, new_start: 0, new_now: 15 }, false)
 }
 
 test "several lines about one house come to the same thing in either order" {
