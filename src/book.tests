@@ -119,6 +119,11 @@ test "a lower maximum limits a rollover, in its own round and in later ones" {
   expect figures([lowered, "month 2084-01\nward 2\n1 0071"]).starts_with("Sita 0/0")
 }
 
+test "a replacement has to fit the sum of each month's own maximum" {
+  expect sita_after(["1 locked", "1 max 1000\n1 replaced 9950 0 1100"]) == "1100/1100"
+  expect sita_after(["1 locked", "1 max 1000\n1 replaced 9950 0 1101"]) == "0/0"
+}
+
 test "a maximum that's repeated for an unknown house is listed each time" {
   typed = round.parse("month 2083-12\nward 1\n9 max 5\n9 max 5")
   expect left_out(village(), typed).map(stray => (stray.line.number, stray.problem))

@@ -228,6 +228,49 @@ test "a repeat keeps \"confirmed\", ignores \"digits\" and holds nothing back" w
   })
 }
 
+test "a new maximum doesn't reach back over locked months" with scenarios {
+  with_sample(() => {
+    rows = [
+      "1,6,Pemba,4,100,2083-06,1000",
+      "1,7,Sita,4,100,2083-06,9000",
+      "1,8,Hari,4,100,2083-06,9000",
+      "1,9,Maya,4,100,2083-06,9900",
+    ]
+    locked = "ward 1\n6 locked\n7 locked\n8 locked\n9 locked"
+    latest = "ward 1\n6 max 1000\n6 2201\n7 max 1000\n7 0201 confirmed\n"
+      + "8 max 1000\n8 0200\n9 max 40\n9 0140"
+    stdout = """
+      Use in 2083-09
+
+      ward  house  reading   use  total   max  basis      name
+         1      6              0      0  1000  estimated  Pemba
+         1      7              0      0  1000  estimated  Sita
+         1      8     0200  1200   1200  1000  rollover   Hari
+         1      9     0140   240    240    40  rollover   Maya
+
+      """
+    expect run_village(rows, [locked, locked, latest]) == CommandResult { stdout }
+  })
+}
+
+test "the range to expect adds up each month's own maximum" with scenarios {
+  with_sample(() => {
+    rounds = ["ward 1\n7 locked", "ward 1\n7 max 300\n7 locked", "ward 1\n7 max 1000\n7 locked"]
+    stdout = """
+      Visit again for 2083-09, in walking order
+
+      Ward 1
+        House 7, Sita
+          The door was locked.
+          Line 4: 7 locked
+          Last read 3 months ago, at 9000. Expect 9000 to 0400.
+
+      """
+    expect run_village(["1,7,Sita,4,100,2083-06,9000"], rounds, "visits")
+      == CommandResult { stdout }
+  })
+}
+
 test "unusable input gives a reason and no figures" with scenarios {
   (arguments, message) = each(
     ("register.csv lost", "lost: no such file or folder"),

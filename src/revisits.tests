@@ -55,6 +55,17 @@ test "a lower number gets the hints that fit it" {
   expect list_after(["1 5555"]).ends_with("Expect 9950 to 0050.\n")
 }
 
+test "each hint goes by the sum of each month's own maximum" {
+  (last, typed, hint) = each(
+    (9950, 5300, "It may be 0300"),
+    (5000, 350, "If it's a new meter"),
+    (9950, 9600, "the last reading may have been too high"),
+  )
+  opening = "1 replaced 9950 {last} {last}"
+  expect list_after([opening, "1 max 300", "1 max 50\n1 {typed}"]).contains(hint)
+  expect not list_after([opening, "1 max 49", "1 max 300\n1 {typed}"]).contains(hint)
+}
+
 test "a true reading that follows a slip across zero is traced to that slip" {
   listed = list_after(["1 20", "1 9990"])
   expect listed.contains("9970 units") and listed.contains("last reading may have been too high")
