@@ -68,7 +68,7 @@ pub spec fn Statement.shows(self, before: Ledger, after: Ledger) -> Bool {
         and moved.meter == after.meter
         and moved.units == after.metered - before.metered
         and @total == after.metered
-        and (not moved.is_rollover or moved.units <= after.maximum * (before.unread + 1))
+        and (not moved.is_rollover or moved.units <= before.declared + after.maximum)
       :estimated(_) => after.unread > 0
     }
 }

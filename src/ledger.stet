@@ -13,6 +13,7 @@ pub spec data Ledger {
   average: Int = 0,    // a month, between the last two real readings
   unread: Int = 0,     // months since then
   estimated: Int = 0,  // for those months together
+  declared: Int = 0,   // the sum of those months' own maximums
   awaits_replacement: Bool = false,
   replacement: Replacement? = none,  // the latest that was believed
 }
@@ -27,6 +28,7 @@ pub spec fn of(account: Account) -> Ledger {
     average: account.monthly_average,
     unread: account.estimates.size,
     estimated: account.estimates.sum(),
+    declared: account.maximum * account.estimates.size,
     awaits_replacement: account.awaits_replacement,
     replacement: account.replacement,
   }
@@ -34,9 +36,10 @@ pub spec fn of(account: Account) -> Ledger {
 
 pub spec fn Ledger.after_visit(self, visit: Visit) -> Ledger {
   months = @unread + 1
+  declared = @declared + @maximum
   if visit is :seen(sighting, is_confirmed)
       and months > 0
-      and dial.is_credible(@meter, sighting, @maximum * months, is_confirmed)
+      and dial.is_credible(@meter, sighting, declared, is_confirmed)
       and not (@awaits_replacement and sighting is :reading(_)) {
     shown = dial.dials_show(@meter, sighting)
     meter = match sighting {
@@ -60,6 +63,7 @@ pub spec fn Ledger.after_visit(self, visit: Visit) -> Ledger {
     ..self,
     unread: months,
     estimated: @estimated + min(@average, @maximum),
+    declared,
     awaits_replacement: @awaits_replacement or account.reports_replacement(visit),
   }
 }

@@ -448,6 +448,7 @@ data BusyHouse {
 
   // These are since its last real reading. `swap` is the old dial's end and the new one's start.
   months: Int = 0,
+  declared: Int = 0,
   unsettled: Int = 0,
   has_wrapped: Bool = false,
   swap: (Int, Int)? = none,
@@ -507,7 +508,8 @@ fn BusyHouse.live(edit self, month: BusyMonth) -> List<Text> {
 
 // Bills the month, and returns its row as far as the maximum, and whether the reading is real.
 fn BusyHouse.bill(edit self, typing: Typing) -> (Text, Bool) {
-  fits = @unsettled <= @maximum * @months
+  @declared += @maximum
+  fits = @unsettled <= @declared
   is_real = match typing {
     :once | :twice_after_locked => fits
     :confirmed | :slip_then_confirmed => fits or not @has_wrapped
