@@ -23,14 +23,12 @@ SPEC.md is a brief, so these were decided without the owner.
 - **Should the same number twice overrule an earlier slip?** It doesn't. If 4590 was typed for 4509
   and the house then stands empty, it's estimated at 90 a month until that round is corrected.
 - **Should `confirmed` have a limit?** A higher reading has none, so one line can bill most of a dial.
-- **Does a new maximum reach back?** It covers every month since the last real reading. Raising it
-  from 100 to 1000 after two locked months allows a rollover of 3000, and not 1200. Lowering it can
-  refuse one that fitted. The alternative is to add up each month's own maximum.
 
 ## Rules that must always hold
 1. Once my meter is really read, my use since the last real reading totals exactly what the dials
    show, whatever was estimated between, and even if the meter was replaced.
-2. A lower number counts as a rollover only if the use that it implies fits my declared maximum.
+2. A lower number counts as a rollover only if the use that it implies fits the maximums that I had
+   declared for the months that it covers.
 3. A doubtful number is never billed, and never becomes the reading that later ones start from.
 4. My new meter is never compared with my old one.
 5. Every household gets one figure a month, and every one without a real reading is on the list to

@@ -37,6 +37,10 @@ can be negative, as a credit. `total` is all use since the opening reading. The 
 so correcting an old round or the register reworks the months after it. Then bill the household
 its `total` less what it has already been billed.
 
+What a household may have used is the sum of each month's own maximum since its last real reading.
+Readings, rollovers, replacements and the list's ranges and hints all go by that sum. The `max` column
+shows just this month's.
+
 The exit code is 0 if all is well, even with meters to visit again. It's 1 if lines of the latest round
 were left out, or if it has no heading for a ward with someone to bill. Standard error names those lines
 and wards. Mend a lost heading before billing, since its readings may have gone to another ward. The
@@ -95,9 +99,9 @@ of households, lines and months:
   given in. The sequence of rounds is refused exactly when a month is missing or repeated.
 - **Use.** A real reading and the estimates since the last one total exactly what the dials show,
   across rollovers and replacements.
-- **Rollovers.** One is accepted only if its use fits the newest maximum, taken for every month
+- **Rollovers.** One is accepted only if its use fits the sum of each month's own maximum
   since the last real reading. Confirming it makes no difference to that. A reading that fits the
-  dial and the maximum is accepted, unless it's an unconfirmed rollover of more than half the dial,
+  dial and that sum is accepted, unless it's an unconfirmed rollover of more than half the dial,
   or a replacement is unsettled.
 - **Doubts.** A doubted number doesn't affect that month's use, or the reading that later ones start
   from.

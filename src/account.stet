@@ -26,6 +26,7 @@ pub type Account {
   pub readonly maximum: Maximum,
   pub readonly meter: Meter,                // as of the last real reading
   pub readonly estimates: List<Size> = [],  // one for each month since then
+  pub readonly declared: Int = 0,           // the sum of those months' own maximums
   pub readonly monthly_average: Size = 0,   // between the last two real readings
   pub readonly metered: Int = 0,            // all that the dials have shown
   pub readonly total: Int = 0,              // the sum of every month's use
@@ -40,7 +41,7 @@ pub type Account {
 
 pub fn Account.new(meter: Meter, maximum: Maximum) -> Account { Account { meter, maximum } }
 
-// A new maximum applies to every month since the last real reading.
+// A new maximum applies from this month on.
 pub fn Account.declare(edit self, maximum: Maximum) {
   claim self == Account { ..old self, maximum }
 
@@ -48,7 +49,7 @@ pub fn Account.declare(edit self, maximum: Maximum) {
 }
 
 // The most that the household may have used from its last real reading to the end of this month.
-pub fn Account.allowance(self) -> Int { @maximum * (@estimates.size + 1) }
+pub fn Account.allowance(self) -> Int { @declared + @maximum }
 
 // This is zero until there's a real reading to go by.
 pub fn Account.estimate(self) -> Size { min(@monthly_average, @maximum) }
@@ -99,7 +100,7 @@ fn Account.assess(self, visit: Visit) -> Basis {
 // Call this once for each month, in order.
 pub fn Account.close_month(edit self, visit: Visit) -> Use {
   spec before = old self
-  spec allowed = before.maximum * (before.estimates.size + 1)
+  spec allowed = before.declared + before.maximum
 
   claim @total == before.total + result.units and @maximum == before.maximum
 
@@ -117,7 +118,7 @@ pub fn Account.close_month(edit self, visit: Visit) -> Use {
       and @monthly_average == dial.dials_show(before.meter, sighting) / (before.estimates.size + 1)
   }
 
-  // A rollover fits the maximum for the months that it covers.
+  // A rollover fits the maximums for the months that it covers.
   claim if result.basis is :real(_) and visit is :seen(sighting, _) {
     if dial.goes_lower(before.meter, sighting) { before.estimates.sum() + result.units <= allowed }
   }
@@ -129,6 +130,9 @@ pub fn Account.close_month(edit self, visit: Visit) -> Use {
       and result.units == min(before.monthly_average, before.maximum)
       and @estimates == before.estimates + [result.units]
   }
+
+  // Each month's maximum counts once, and only until the next real reading.
+  claim @declared == if result.basis is :real(_) { 0 } else { allowed }
 
   // Only a believed replacement settles one that was reported.
   claim @awaits_replacement
@@ -149,6 +153,7 @@ pub fn Account.close_month(edit self, visit: Visit) -> Use {
       @monthly_average = moved.units / (@estimates.size + 1)
       @meter = moved.meter
       @estimates.clear()
+      @declared = 0
       @metered += moved.units
       @total += units
       @awaits_replacement = false
@@ -158,6 +163,7 @@ pub fn Account.close_month(edit self, visit: Visit) -> Use {
     :estimated(_) => {
       units = @estimate()
       @estimates.push(units)
+      @declared += @maximum
       @total += units
       if reports_replacement(visit) { @awaits_replacement = true }
       Use { units, basis }

@@ -28,7 +28,7 @@ pub spec fn of(account: Account) -> Ledger {
     average: account.monthly_average,
     unread: account.estimates.size,
     estimated: account.estimates.sum(),
-    declared: account.maximum * account.estimates.size,
+    declared: account.declared,
     awaits_replacement: account.awaits_replacement,
     replacement: account.replacement,
   }

@@ -524,6 +524,7 @@ fn BusyHouse.bill(edit self, typing: Typing) -> (Text, Bool) {
 
   average = @unsettled / @months
   @billed_swap = @swap else @billed_swap
+  @declared = 0
   self = BusyHouse { ..self, average, months: 0, unsettled: 0, has_wrapped: false, swap: none }
   ("{@ward} {@number} {@dial.zero_pad(@digits)} {use} {@used} {@maximum}", true)
 }
