@@ -1,28 +1,10 @@
 # Notes
 
 ## Open questions
-SPEC.md is a brief, so these were decided without the owner.
-
-- **Is the declared maximum per month?** Taken as units a month, with one round a month. After two
-  unread months, a reading may show up to three months' worth.
-- **What if the estimates came to more than the dials show?** The month of the real reading gets a
-  negative use, as a credit. Earlier months are left as they were billed.
-- **What about a higher reading that's over the maximum?** It's treated as a slip until the reader
-  marks it `confirmed`. That mark never lets a rollover past the maximum.
-- **Must every rollover that fits be accepted?** SPEC.md says "only when". After a long gap, the
-  maximum covers most of the dial, and a slightly low number would pass as a whole turn. So a
-  rollover of more than half the dial also has to be `confirmed`.
-- **Whose walking order?** That of the register's rows, since a missed house has no place in a round.
-- **Should a replacement that was left out hold back later readings?** It doesn't, since its house
-  may not be known. If nobody mends that round, `30` on the new meter is billed as a rollover from
-  the old one's 9950, against rule 4. The alternative is to hold back that house number in every ward.
 - **Can a garbled line be a repeat?** It can't, since its numbers are only a guess. So after
   `7 replaced 60 0 18`, `7 60 0 30` or `7 replaced 60 0 30.5` still reports a new meter, and holds
   back later readings until it's corrected. The list to visit again says so. A repeat's `digits`
   is ignored even if no dial has that length.
-- **Should the same number twice overrule an earlier slip?** It doesn't. If 4590 was typed for 4509
-  and the house then stands empty, it's estimated at 90 a month until that round is corrected.
-- **Should `confirmed` have a limit?** A higher reading has none, so one line can bill most of a dial.
 
 ## Rules that must always hold
 1. Once my meter is really read, my use since the last real reading totals exactly what the dials
@@ -38,7 +20,18 @@ SPEC.md is a brief, so these were decided without the owner.
 8. If the latest round has readings but no heading for my ward, the treasurer is warned.
 9. Typing my latest replacement again bills just what the plain reading would.
 
+These go by what the rounds say. README.md lists the slips that can't be told from what was meant.
+
 ## Other rules
+- A maximum is in units a month, and there's one round a month.
+- If estimates came to more than the dials show, the month of the real reading gets a credit.
+  Earlier months are left as they were billed.
+- A higher reading that's over the maximum needs `confirmed`, and then has no limit but the dial.
+- A rollover of more than half the dial needs `confirmed` too, and still has to fit the maximums.
+- Walking order is that of the register's rows.
+- A replacement whose line was left out holds back no readings, since its house may not be known.
+- A slip that was believed is cured only by correcting its round. Typing the true number again, month
+  after month, doesn't overrule it.
 - An estimate is the monthly average between the last two real readings, rounded down and capped at
   the maximum. With only the opening reading to go by, it's zero.
 - A replacement's two dials share one maximum. Until a reported replacement is believed, the house's

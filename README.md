@@ -74,6 +74,9 @@ Otherwise give every ward its heading, with nothing under it if the ward wasn't 
 | `7 max 150` | `७ सीमा १५०` | A new maximum, from this round on |
 | `7 0012 # dog` | `७ ००१२ # कुकुर` | A note |
 
+**Put remarks after `#`.** Without it, `7 4530 at 10:30` passes for a report of a new meter, and holds
+back the house's readings until that line is corrected.
+
 Once a replacement has been believed, type plain readings of the new meter. A line with the same old
 end and new start as the house's latest believed replacement is a repeat. It counts as a plain reading
 of its third number, keeping any `confirmed` and ignoring any `digits`. If an old meter's dial is dead,
@@ -108,7 +111,8 @@ of households, lines and months:
 - **New meters.** After a report of a replacement reaches its house and isn't believed, no plain
   reading counts until one is believed.
 - **Repeats.** A line that repeats the latest believed replacement, however old, counts as its plain
-  reading, both against the house's other lines and in that month's figures and later ones.
+  reading, both against the house's other lines and in that month's figures and later ones. So it
+  isn't a report of a replacement, in the rules above.
 - **Visits.** The list has each household without a real reading once, in the register's order, and
   no other.
 - **Numbers.** A run of digits has its decimal value, whichever script each digit is in, up to 2^56.
@@ -118,7 +122,8 @@ src/placing.stet says where each line has to go, and src/ledger.stet what each a
 Only tested: reading the register's columns, splitting a round into lines and a line into numbers and
 words, deciding what those say, the hints, how main joins the parts, the exit code, and all the text
 that's printed. Two tests compare the whole command with simulated villages whose true use is known.
-Another types generated rounds, and finds each line again in the output. A script runs twenty years
+Another types generated rounds, and finds each line again in the output. Others lose headings in
+various ways, and compare repeats with plain readings. A script runs twenty years
 of 2,000 households, which takes under a second. The program can only read the files it's given.
 
 Some slips can't be told from what was meant:
