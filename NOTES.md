@@ -1,10 +1,7 @@
 # Notes
 
 ## Open questions
-- **Can a garbled line be a repeat?** It can't, since its numbers are only a guess. So after
-  `7 replaced 60 0 18`, `7 60 0 30` or `7 replaced 60 0 30.5` still reports a new meter, and holds
-  back later readings until it's corrected. The list to visit again says so. A repeat's `digits`
-  is ignored even if no dial has that length.
+None.
 
 ## Rules that must always hold
 1. Once my meter is really read, my use since the last real reading totals exactly what the dials
@@ -19,13 +16,18 @@
 7. No typed line is dropped in silence, or put in a ward whose heading it wasn't under.
 8. If the latest round has readings but no heading for my ward, the treasurer is warned.
 9. Typing my latest replacement again bills just what the plain reading would.
+10. Once my meter is really read, my charges and adjustments since the last real reading total exactly
+    what my shares cost, whatever was estimated between.
+11. What I owe is all that I've been charged less all that I've paid, to the paisa, with each receipt
+    counted once.
+12. A new tariff never changes what an earlier month costs.
 
 These go by what the rounds say. README.md lists the slips that can't be told from what was meant.
 
 ## Other rules
 - A maximum is in units a month, and there's one round a month.
-- If estimates came to more than the dials show, the month of the real reading gets a credit.
-  Earlier months are left as they were billed.
+- If estimates came to more than the dials show, the month of the real reading gets a credit in
+  the use table, which leaves earlier months as they were.
 - A higher reading that's over the maximum needs `confirmed`, and then has no limit but the dial.
 - A rollover of more than half the dial needs `confirmed` too, and still has to fit the maximums.
 - Walking order is that of the register's rows.
@@ -38,6 +40,9 @@ These go by what the rounds say. README.md lists the slips that can't be told fr
   plain readings are estimated. A garbled line with three numbers after the house's counts as a report.
 - A repeat is a plain reading before a house's lines are compared. So it doesn't settle a later
   report of a new meter. An older replacement, or one that was never believed, can't be repeated.
+- A garbled line is never a repeat. So after `7 replaced 60 0 18`, `7 60 0 30` or `7 replaced 60 0 30.5`
+  reports a new meter, and holds back later readings until it's corrected. But a repeat's `digits` is
+  ignored even if no dial has that length.
 - "New" reports a replacement too, except in `new max 150`, or on a `locked` line that has no number
   and doesn't mention the meter. Three numbers on a `locked` line count if it mentions the meter.
 - If lines about one house disagree, none is used, whatever their order. But any line outranks
@@ -58,4 +63,10 @@ These go by what the rounds say. README.md lists the slips that can't be told fr
 - Lines left out of an earlier round are only counted, and don't change the exit code.
 - Two rounds for one month are refused, and so is a file that names two months.
 - A dial has 1 to 9 digits, and a maximum has at most 9. A reading with a decimal point is garbled.
+- A house's first bill is for the month after it opened. A month with nobody to bill needs no tariff.
+- A house with no bill yet has no row, so its advance is in none of the closing line's totals.
+- A sum is too large if a figure to be printed is beyond about 92 million billion rupees (2^63 paisa).
+  `bills-csv` has no closing line, so only its rows have to fit.
+- A receipt or an `above` may be up to 2^56, like a house's number. A payment may be zero.
+- Of several bad lines in a tariff or payments file, the first is named.
 - Messages and figures are printed in English and Western digits.
