@@ -5,10 +5,11 @@ import cli
 import io
 import system
 import ./book
-import ./register { Household, Invalid }
+import ./register { Household }
 import ./report
 import ./revisits
 import ./round { Round }
+import ./sheet { Invalid }
 
 // Works out each household's use in the latest round, and which meters to visit again.
 data Options {

@@ -4,7 +4,8 @@ import ./account { Maximum, Visit }
 import ./dial { Digits, Replacement }
 import ./month { Month }
 import ./placing
-import ./register { Address, Invalid }
+import ./register { Address }
+import ./sheet { Invalid }
 import ./words { Token }
 
 pub data Line { number: Size, text: Text }
