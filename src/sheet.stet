@@ -1,6 +1,7 @@
 // Reads the CSV files that the treasurer keeps in a spreadsheet.
 import csv
 import unicode
+import ./money { Amount }
 import ./month { Month }
 import ./words
 
@@ -19,6 +20,11 @@ pub fn number(row: csv.Reader, column: Str) -> Size {
 pub fn year_and_month(row: csv.Reader, column: Str) -> Month {
   month.parse(cell(row, column))
     else fail invalid(row, "{column} must be a month, such as 2083-06 or 2083 Asoj")
+}
+
+pub fn amount(row: csv.Reader, column: Str) -> Amount {
+  money.parse(cell(row, column))
+    else fail invalid(row, "{column} must be rupees, with up to 7 digits and 2 decimals")
 }
 
 fn malformed(problem: csv.ParseError) -> Invalid {
