@@ -152,6 +152,38 @@ spec fn is_unbroken(households: [Household], rounds: [Round]) -> Bool {
     }
 }
 
+// Returns the rounds from the earliest to the latest.
+fn in_sequence(households: [Household], take rounds: List<Round>) -> List<Round> {
+  require not rounds.is_empty()
+  claim succeeds == is_unbroken(households, old rounds)
+  claim if succeeds { is_permutation(result, old rounds) }
+  claim if succeeds {
+    every household in households { result[0].month.count <= household.opened.count + 1 }
+  }
+
+  claim if succeeds {
+    every at, typed in result {
+      typed.month.count == result[0].month.count + at
+        and identical(ledger.round_for(typed.month.count, old rounds), some(typed))
+    }
+  }
+
+  spec given = rounds
+  rounds.sort_by(typed => typed.month.count)
+  check_sequence(households, rounds.map(typed => typed.month))
+
+  // The sorted rounds are one a month, so the ledger's search by month finds the same ones.
+  spec first = rounds[0].month.count
+  prove every at, typed in rounds { typed.month.count == first + at }
+  prove given.all_distinct(typed => typed.month.count)
+  prove every at, typed in rounds { identical(ledger.round_for(first + at, given), some(typed)) }
+  prove every at in 1..rounds.size {
+    any next in given { next.month.count == first + at }
+  }
+
+  rounds
+}
+
 // Returns the page for the latest month. The rounds may be in any order.
 pub fn latest_page(households: [Household], take rounds: List<Round>) -> Page {
   require not rounds.is_empty()
@@ -186,21 +218,11 @@ pub fn latest_page(households: [Household], take rounds: List<Round>) -> Page {
   }
 
   spec given = rounds
-  rounds.sort_by(typed => typed.month.count)
-  check_sequence(households, rounds.map(typed => typed.month))
-
-  // The sorted rounds are one a month, so the ledger's search by month finds the same ones.
-  spec first = rounds[0].month.count
-  prove every at, typed in rounds { typed.month.count == first + at }
-  prove given.all_distinct(typed => typed.month.count)
-  prove every at, typed in rounds { identical(ledger.round_for(first + at, given), some(typed)) }
-  prove every at in 1..rounds.size {
-    any next in given { next.month.count == first + at }
-  }
-
+  sorted = in_sequence(households, rounds)
+  spec first = sorted[0].month.count
   var accounts = households.map(household => Account(household.meter, household.maximum))
-  latest = rounds.size - 1
-  for done, typed in rounds[..latest] {
+  latest = sorted.size - 1
+  for done, typed in sorted[..latest] {
     invariant every at, household in households {
       ledger.of(accounts[at]) == ledger.at_end_of(first + done - 1, household, given)
     }
@@ -208,7 +230,73 @@ pub fn latest_page(households: [Household], take rounds: List<Round>) -> Page {
     _ = close_round(households, edit accounts, typed)
   }
 
-  close_round(households, edit accounts, rounds[latest])
+  close_round(households, edit accounts, sorted[latest])
+}
+
+// A month's estimate, or all that the dials show since the last real reading.
+pub type Figure = estimated(Size) | read(Size)
+
+// `figures` has one for each month since the household opened, oldest first.
+pub data History { household: Household, figures: List<Figure> }
+
+// All that bills are worked out from, up to the latest round's `month`.
+pub data Archive { month: Month, histories: List<History> }
+
+// Whether this is the figure that the rounds call for, `at` months after the household's first.
+spec fn Figure.is_right(self, at: Int, household: Household, rounds: [Round]) -> Bool {
+  before = ledger.at_end_of(household.opened.count + at, household, rounds)
+  after = ledger.at_end_of(household.opened.count + at + 1, household, rounds)
+  match self {
+    :estimated(units) => after.unread > 0 and units == after.total() - before.total()
+    :read(units) => after.unread == 0 and units == after.metered - before.metered
+  }
+}
+
+fn figure(use: Use) -> Figure {
+  if use.basis is :real(moved) { :read(moved.units) } else { :estimated(Size(use.units)) }
+}
+
+// Like latest_page, but keeps every month's figure.
+pub fn archive(households: [Household], take rounds: List<Round>) -> Archive {
+  require not rounds.is_empty()
+  claim succeeds == is_unbroken(households, old rounds)
+  claim if succeeds {
+    result.histories.map(history => history.household)
+      == households.filter(household => household.opened.count < result.month.count)
+  }
+
+  claim if succeeds {
+    (any typed in old rounds { typed.month == result.month })
+      and every typed in old rounds { typed.month.count <= result.month.count }
+  }
+
+  claim if succeeds {
+    every history in result.histories {
+      history.figures.size == result.month.count - history.household.opened.count
+        and every at, found in history.figures { found.is_right(at, history.household, old rounds) }
+    }
+  }
+
+  spec given = rounds
+  sorted = in_sequence(households, rounds)
+  month = sorted[sorted.size - 1].month
+  var histories = List<History>()
+  for household in households {
+    if not is_open(household, month) { continue }
+    var account = Account(household.meter, household.maximum), figures = List<Figure>()
+    for done, typed in sorted.last_items(month.count - household.opened.count) {
+      invariant ledger.of(account)
+        == ledger.at_end_of(household.opened.count + done, household, given)
+      invariant figures.size == done
+      invariant every at, found in figures { found.is_right(at, household, given) }
+
+      figures.push(figure(statement(household, edit account, typed).use))
+    }
+
+    histories.push(History { household, figures })
+  }
+
+  Archive { month, histories }
 }
 
 spec fn has_account(address: Address, month: Month, households: [Household]) -> Bool {

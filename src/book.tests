@@ -129,3 +129,14 @@ test "a maximum that's repeated for an unknown house is listed each time" {
   expect left_out(village(), typed).map(stray => (stray.line.number, stray.problem))
     == [(3, :unknown_house), (4, :unknown_house)]
 }
+
+test "the archive has each open household's estimates and readings, from its first month on" {
+  rounds = ["month 2084-02\nward 1\n1 140", "month 2083-11", chait, baisakh]
+  kept = archive(village(), rounds.map(text => round.parse(text)))
+  expect "{kept.month}" == "2084-02"
+  expect kept.histories.map(history => history.household) == village()
+  expect kept.histories[0].figures == [:read(40), :read(35), :estimated(35)]
+  expect kept.histories[1].figures == [:read(30), :estimated(30), :read(10)]
+  expect kept.histories[2].figures == [:read(7), :estimated(7)]
+  expect archive(village(), [round.parse(chait)]).histories.size == 2
+}
