@@ -1,0 +1,35 @@
+import ./register
+
+const two_bands = "from,minimum,above,rate\n2083-07,100,20,8\n2083-07,100,50,10.50\n"
+
+// The charge for the last of these months, which begin in 2083-07.
+fn charge_after(figures: [Figure], tariffs: Str = two_bands) -> Charge {
+  households = register.parse("ward,house,name,digits,max,opened,reading\n1,1,A,4,100,2083-06,0")
+  latest(History { household: households[0], figures }, tariff.parse(tariffs))
+}
+
+expect [0, 1, 2].map(at => share(62, 3, at)) == [20, 21, 21]
+expect [0, 1, 2].map(at => share(1, 3, at)) == [0, 0, 1]
+
+test "an estimated month is charged on its estimate" {
+  expect charge_after([:read(30), :estimated(21)])
+    == Charge { units: 21, basis: :estimated, earlier: 180_00, cost: 108_00, adjustment: 0 }
+}
+
+test "three months of 20 units cost 300, whatever was estimated" (first: Size, second: Size) {
+  charge = charge_after([:estimated(first), :estimated(second), :read(60)])
+  expect charge.earlier + charge.cost + charge.adjustment == 300_00
+  expect charge.units == 20 and charge.basis == :read(3)
+}
+
+test "an estimate that was too high is given back, once" {
+  expect charge_after([:read(60), :estimated(60), :read(10)])
+    == Charge { units: 5, basis: :read(2), earlier: 890_00, cost: 100_00, adjustment: -345_00 }
+  expect charge_after([:read(60), :estimated(60), :read(10), :read(0)])
+    == Charge { units: 0, basis: :read(1), earlier: 645_00, cost: 100_00, adjustment: 0 }
+}
+
+test "each share is priced by its own month's tariff" {
+  expect charge_after([:estimated(0), :estimated(0), :read(62)], "{two_bands}2083-09,150,10,9.25")
+    == Charge { units: 21, basis: :read(3), earlier: 200_00, cost: 251_75, adjustment: 8_00 }
+}
