@@ -78,25 +78,26 @@ fn Tab.add(edit self, charge: Charge) {
   }
 }
 
-// Whether this is the charge that the history's latest month calls for.
-pub spec fn Charge.is_right(self, history: History, schedule: Schedule) -> Bool {
-  months = history.figures.size
-  since = months - dues.settled(months - 1, history)
-  @earlier == dues.charged(months - 1, history, schedule)
-    and @earlier + @cost + @adjustment == dues.charged(months, history, schedule)
-    and @cost == schedule.cost(history.household.opened.count + months, @units)
-    and match history.figures.last() {
-      some(:estimated(units)) => @basis is :estimated and @units == units
-      some(:read(shown)) =>
-        @basis is :read(over) and over == since and @units == dues.share(shown, since, since - 1)
-      none => false
-    }
+// Whether these are the units and the basis of the history's latest month.
+pub spec fn is_charged_on(units: Int, basis: Basis, history: History) -> Bool {
+  months = history.figures.size - dues.settled(history.figures.size - 1, history)
+  match history.figures.last() {
+    some(:estimated(estimate)) => basis is :estimated and units == estimate
+    some(:read(shown)) =>
+      basis is :read(over) and over == months and units == dues.share(shown, months, months - 1)
+    none => false
+  }
 }
 
 pub fn latest(history: History, schedule: Schedule) -> Charge {
   require not history.figures.is_empty()
   require schedule.covers(history.household.opened.next())
-  claim result.is_right(history, schedule)
+  spec months = history.figures.size
+
+  claim is_charged_on(result.units, result.basis, history)
+  claim result.cost == schedule.cost(history.household.opened.count + months, result.units)
+  claim result.earlier == dues.charged(months - 1, history, schedule)
+  claim result.earlier + result.cost + result.adjustment == dues.charged(months, history, schedule)
 
   var tab = Tab { last_read: history.household.opened }
   last = history.figures.size - 1

@@ -21,3 +21,7 @@ test "every amount reads back" (paisa: Amount) {
 }
 
 test "no text stops the program" (text: Text) { _ = parse(text) }
+
+expect "{in_rupees(-50)} {in_rupees(0)}" == "-0.50 0.00"
+expect "{in_rupees(Int.max_value())}" == "92233720368547758.07"
+expect in_rupees(i128(Int.max_value()) + 1) fails TooLarge {}
