@@ -4,21 +4,26 @@
 import cli
 import io
 import system
+import ./bills
 import ./book
+import ./payments { Receipts }
 import ./register { Household }
 import ./report
 import ./revisits
 import ./round { Round }
 import ./sheet { Invalid }
+import ./tariff
 
-// Works out each household's use in the latest round, and which meters to visit again.
+// Works out each household's use or bill in the latest round, and which meters to visit again.
 data Options {
   register: cli.File,     // the households in walking order, as CSV
   rounds: RoundFiles,     // a typed round for every month so far, in any order
-  print: Output = :both,  // use and visits, just one of them, or use as CSV
+  print: Output = :both,  // use and visits, just one of them, use as CSV, bills, or bills as CSV
+  tariff: cli.File?,      // every tariff so far, as CSV, which bills need
+  payments: cli.File?,    // every payment so far, as CSV, for bills
 }
 
-type Output = both | use | visits | csv
+type Output = both | use | visits | csv | bills | bills_csv
 
 type RoundFiles = List<cli.File> where it.size > 0
 
@@ -28,6 +33,10 @@ Options is cli.Cli {
 
 // Input that nothing can be worked out from.
 type Refusal { message: Text }
+
+Refusal is Shown {
+  fn text(self) -> Text { @message }
+}
 
 fn read_file(file: cli.File) -> Text {
   io.read_text(file.path()) catch e { fail Refusal { message: "{e.unquoted()}" } }
@@ -76,12 +85,34 @@ fn warn_of_lost_headings(households: [Household], files: [cli.File], rounds: [Ro
   not wards.is_empty()
 }
 
-fn render(page: book.Page, output: Output) -> Text {
-  match output {
-    :both => "{report.use_table(page)}\n{revisits.list(page)}"
-    :use => report.use_table(page)
-    :visits => revisits.list(page)
-    :csv => report.use_csv(page)
+fn render_bills(options: Options, households: [Household], archive: book.Archive) -> Text {
+  tariff_file = options.tariff else fail Refusal { message: "bills need --tariff FILE" }
+  schedule = tariff.parse(read_file(tariff_file)) catch Invalid(problem) {
+    fail refusal(tariff_file, problem)
+  }
+
+  receipts = match options.payments {
+    some(file) => payments.parse(read_file(file), households) catch Invalid(problem) {
+      fail refusal(file, problem)
+    }
+    none => Receipts {}
+  }
+
+  issued = bills.draw_up(archive, schedule, receipts)
+  if options.print is :bills_csv { return report.bills_csv(issued) }
+  report.bills_table(archive.month, issued)
+}
+
+fn render(options: Options, households: [Household], take rounds: List<Round>) -> Text {
+  match options.print {
+    :both => {
+      page = book.latest_page(households, rounds)
+      "{report.use_table(page)}\n{revisits.list(page)}"
+    }
+    :use => report.use_table(book.latest_page(households, rounds))
+    :visits => revisits.list(book.latest_page(households, rounds))
+    :csv => report.use_csv(book.latest_page(households, rounds))
+    :bills | :bills_csv => render_bills(options, households, book.archive(households, rounds))
   }
 }
 
@@ -97,8 +128,8 @@ fn run(options: Options) -> u8 {
 
   has_strays = warn_of_strays(households, options.rounds, rounds)
   has_lost_headings = warn_of_lost_headings(households, options.rounds, rounds)
-  page = book.latest_page(households, rounds) catch e { fail Refusal { message: "{e}" } }
-  io.write_stdout(render(page, options.print)) catch e {
+  output = render(options, households, rounds)
+  io.write_stdout(output) catch e {
     return io.report(3, "meterbook: the output is incomplete: {e}")
   }
 
@@ -108,7 +139,7 @@ fn run(options: Options) -> u8 {
 fn main() -> u8 {
   options = cli.read<Options>("meterbook") catch e { return cli.report(e) }
   run(options) catch e {
-    warn(e.message)
+    warn("{e}")
     2
   }
 }

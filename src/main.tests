@@ -707,3 +707,219 @@ test "each ward with someone to bill is warned of just when its heading is lost,
     expect outcome.exit_code == if outcome.stderr.is_empty() { 0 } else { 1 }
   })
 }
+
+const two_bands = "from,minimum,above,rate\n2083-07,100,20,8\n2083-07,100,50,10.50\n"
+
+fn run_bills(
+  rows: [Str],
+  rounds: [Str],
+  tariffs: Str = two_bands,
+  receipts: Str? = none,
+  print: Str = "bills",
+) -> CommandResult {
+  write_file("tariff.csv", tariffs)
+  var options = "{print} --tariff tariff.csv"
+  if receipts is some(text) {
+    write_file("payments.csv", text)
+    options.add(" --payments payments.csv")
+  }
+
+  run_village(rows, rounds, options)
+}
+
+test "bills price each band, in walking order" with scenarios {
+  with_sample(() => {
+    rows = [
+      "3,7,सीता राई,4,100,2083-06,9980",
+      "3,2,Hari,4,100,2083-06,1000",
+      "3,5,Maya,4,100,2083-06,1000",
+      "1,1,Pemba,4,100,2083-06,1000",
+      "1,2,Gopal,4,100,2083-06,1000",
+      "1,3,Dhan,4,100,2083-06,1000",
+    ]
+    rounds = ["ward 1\n1 1021\n2 1050\n3 1051\nward 3\n7 0040\n2 1000\n5 1020"]
+    stdout = """
+      Bills for 2083-07, in rupees
+
+      ward  house  units  previous  charge  adjusted  paid     due  basis  name
+         3      7     60      0.00  445.00      0.00  0.00  445.00  read   सीता राई
+         3      2      0      0.00  100.00      0.00  0.00  100.00  read   Hari
+         3      5     20      0.00  100.00      0.00  0.00  100.00  read   Maya
+         1      1     21      0.00  108.00      0.00  0.00  108.00  read   Pemba
+         1      2     50      0.00  340.00      0.00  0.00  340.00  read   Gopal
+         1      3     51      0.00  350.50      0.00  0.00  350.50  read   Dhan
+
+      Owed 1443.50, in credit 0.00, paid this month 0.00
+
+      """
+    expect run_bills(rows, rounds) == CommandResult { stdout }
+  })
+}
+
+test "a real reading reprices the months that were estimated" with scenarios {
+  with_sample(() => {
+    rows = [
+      "1,1,Sita,4,100,2083-06,1000",
+      "1,2,Hari,4,100,2083-06,1000",
+      "1,3,Maya,4,100,2083-06,1000",
+      "1,4,Pemba,4,100,2083-06,1000",
+    ]
+    rounds = [
+      "ward 1\n1 locked\n2 1060\n3 1030\n4 locked",
+      "ward 1\n1 locked\n2 locked\n3 1060\n4 1061",
+      "ward 1\n1 1060\n2 1070\n3 1900\n4 1086",
+    ]
+    stdout = """
+      Bills for 2083-09, in rupees
+
+      ward  house  units  previous  charge  adjusted  paid     due  basis               name
+         1      1     20    200.00  100.00      0.00  0.00  300.00  read over 3 months  Sita
+         1      2      5    890.00  100.00   -345.00  0.00  645.00  read over 2 months  Hari
+         1      3     30    360.00  180.00      0.00  0.00  540.00  estimated           Maya
+         1      4     25    368.00  140.00      0.00  0.00  508.00  read                Pemba
+
+      Owed 1993.00, in credit 0.00, paid this month 0.00
+
+      """
+    expect run_bills(rows, rounds) == CommandResult { stdout }
+  })
+}
+
+test "a rollover or a replacement is shared too, each month at its own tariff" with scenarios {
+  with_sample(() => {
+    rows = [
+      "1,1,Sita,4,100,2083-06,9980",
+      "1,2,Hari,4,100,2083-06,3000",
+      "1,3,Maya,4,100,2083-06,1000",
+    ]
+    rounds = [
+      "ward 1\n1 locked\n2 locked\n3 1040",
+      "",
+      "ward 1\n1 0042\n2 replaced 3070 0 21\n3 1085",
+    ]
+    tariffs = """
+      from,minimum,above,rate
+      २०८३ पुस,१५०,१०,९.२५
+      2083-07,100,50,10.5
+      2083-10,999,0,99
+      2083-07,100.00,20,8
+      """
+    stdout = """
+      Bills for 2083-09, in rupees
+
+      ward  house  units  previous  charge  adjusted  paid     due  basis               name
+         1      1     21    200.00  251.75      8.00  0.00  459.75  read over 3 months  Sita
+         1      2     31    200.00  344.25    160.00  0.00  704.25  read over 3 months  Hari
+         1      3     23    520.00  270.25   -144.00  0.00  646.25  read over 2 months  Maya
+
+      Owed 1810.25, in credit 0.00, paid this month 0.00
+
+      """
+    expect run_bills(rows, rounds, tariffs) == CommandResult { stdout }
+  })
+}
+
+test "bills count each receipt once, carry advances and leave later payments for later"
+    with scenarios {
+  with_sample(() => {
+    rows = [
+      "1,1,Sita,4,100,2083-06,1000",
+      "1,2,Hari,4,100,2083-06,1000",
+      "1,3,Maya,4,100,2083-07,0",
+      "1,4,Pemba,4,100,2083-08,0",
+    ]
+    rounds = ["ward 1\n1 1030\n2 1010", "ward 1\n1 1055\n2 1020\n3 15"]
+    receipts = """
+      Receipt,month,ward,house,amount,note
+      14,2083-08,1,1,50,
+      11,2083-07,1,1,100,
+      १४,2083 Mangsir,१,१,५०.००,typed again
+      15,2083-08,1,1,50,
+      16,2083-08,1,2,200.5,
+      10,2083-06,1,3,500,advance
+      17,2083-07,1,4,300,no bill yet
+      18,2083-09,1,1,120,
+      """
+    stdout = """
+      Bills for 2083-08, in rupees
+
+      ward  house  units  previous  charge  adjusted    paid      due  basis  name
+         1      1     25     80.00  140.00      0.00  100.00   120.00  read   Sita
+         1      2     10    100.00  100.00      0.00  200.50    -0.50  read   Hari
+         1      3     15   -500.00  100.00      0.00    0.00  -400.00  read   Maya
+
+      Owed 120.00, in credit 400.50, paid this month 300.50
+
+      """
+    expect run_bills(rows, rounds, two_bands, receipts) == CommandResult { stdout }
+  })
+}
+
+const receipts_heading = "receipt,month,ward,house,amount\n"
+const bills_heading = "\u{feff}ward,house,units,previous,charge,adjusted,paid,due,basis,name\r\n"
+
+test "bills as CSV have just the rows, and get the use table's warnings" with scenarios {
+  with_sample(() => {
+    rows = ["1,1,सीता राई,4,100,2083-06,1000", "2,1,Maya,4,100,2083-06,1000"]
+    rounds = ["ward 1\n1 1020\nward 2\n1 1051", "ward 1\n1 1045"]
+    receipts = "{receipts_heading}1,2083-08,2,1,350.50\n"
+    stdout = "{bills_heading}1,1,25,100.00,140.00,0.00,0.00,240.00,read,सीता राई\r\n"
+      + "2,1,51,350.50,350.50,0.00,350.50,350.50,estimated,Maya\r\n"
+    expect run_bills(rows, rounds, two_bands, receipts, "bills-csv")
+      == CommandResult { exit_code: 1, stdout, stderr: no_heading("round1", 2) }
+  })
+}
+
+test "bills as CSV write a credit as the use's CSV does" with scenarios {
+  with_sample(() => {
+    receipts = "{receipts_heading}1,2083-06,1,1,100.5\n"
+    expect run_bills(two_wards[..1], [""], two_bands, receipts, "bills-csv").stdout
+      == bills_heading
+        + `"1","1","0","-100.50","100.00","0.00","0.00","-0.50","estimated","Sita"`
+        + "\r\n"
+  })
+}
+
+fn refused(message: Str) -> CommandResult {
+  CommandResult { exit_code: 2, stderr: "meterbook: {message}\n" }
+}
+
+test "a receipt or a tariff whose rows disagree is refused at the later one" with scenarios {
+  with_sample(() => {
+    receipts = "{receipts_heading}7,2083-07,1,1,100\n7,2083-08,1,2,100\n"
+    expect run_bills(two_wards[..2], ["ward 1\n1 1020\n2 2020"], two_bands, receipts)
+      == refused("payments.csv:3: receipt 7 disagrees with its earlier row")
+    expect run_bills(two_wards[..1], ["ward 1\n1 1020"], two_bands.replace("100,50", "120,50"))
+      == refused("tariff.csv:3: the tariff from 2083-07 has two different minimums")
+  })
+}
+
+test "a month with no tariff is refused, however old" with scenarios {
+  with_sample(() => {
+    rounds = ["ward 1\n1 1020", "ward 1\n1 1040", "ward 1\n1 1060"]
+    expect run_bills(two_wards[..1], rounds, "from,minimum,above,rate\n2083-09,100,20,8\n")
+      == refused("no tariff for 2083-07")
+  })
+}
+
+test "bills need a tariff, files that can be read, and a round for each month" with scenarios {
+  (arguments, message) = each(
+    ("", "bills need --tariff FILE"),
+    (" --tariff lost", "lost: no such file or folder"),
+    (" --tariff prices --payments lost", "lost: no such file or folder"),
+    (" --tariff prices --payments prices", "prices:1: there's no column called receipt"),
+    (" 2083-08.txt --tariff prices", "there are two rounds for 2083-08"),
+  )
+  print = each("bills", "bills-csv")
+  with_sample(() => {
+    write_file("prices", two_bands)
+    expect run_command("{earlier}{arguments} --print {print}") == refused(message)
+  })
+}
+
+test "the other outputs read neither the tariff nor the payments" with scenarios {
+  command = "{earlier} --print {each("both", "use", "visits", "csv")}"
+  with_sample(() => {
+    expect run_command("{command} --tariff lost --payments lost") == run_command(command)
+  })
+}

@@ -1,7 +1,9 @@
-// Lays out each household's use for the treasurer.
+// Lays out each household's use and bill for the treasurer.
 import csv
 import unicode
+import ./bills { Bill }
 import ./book { Page, Statement }
+import ./month { Month }
 
 // The reading as the dial shows it, or nothing if there's no real one.
 fn reading(row: Statement) -> Text {
@@ -48,8 +50,50 @@ pub fn use_table(page: Page) -> Text {
 }
 
 // For a spreadsheet. The byte-order mark makes Excel read the names as UTF-8.
-pub fn use_csv(page: Page) -> Text {
+fn as_csv(rows: [List<Text>]) -> Text {
   var writer = csv.Writer.for_people(',')
-  for row in use_rows(page) { writer.write_row(row) }
+  for row in rows { writer.write_row(row) }
   "\u{feff}{writer.take_text()}"
 }
+
+pub fn use_csv(page: Page) -> Text { as_csv(use_rows(page)) }
+
+fn bill_basis(bill: Bill) -> Text {
+  match bill.basis {
+    :estimated => "estimated"
+    :read(1) => "read"
+    :read(months) => "read over {months} months"
+  }
+}
+
+fn bill_rows(issued: [Bill]) -> List<List<Text>> {
+  var rows: List<List<Text>> = [
+    ["ward", "house", "units", "previous", "charge", "adjusted", "paid", "due", "basis", "name"],
+  ]
+  for bill in issued {
+    address = bill.household.address
+    rows.push([
+      "{address.ward}",
+      "{address.house}",
+      "{bill.units}",
+      "{bill.previous}",
+      "{bill.charge}",
+      "{bill.adjusted}",
+      "{bill.paid}",
+      "{bill.due}",
+      bill_basis(bill),
+      bill.household.name,
+    ])
+  }
+
+  rows
+}
+
+pub fn bills_table(month: Month, issued: [Bill]) -> Text {
+  columns = unicode.format_table(bill_rows(issued), [:right; 8])
+  total = bills.totals(issued)
+  "Bills for {month}, in rupees\n\n{columns}\n"
+    + "Owed {total.owed}, in credit {total.in_credit}, paid this month {total.paid}\n"
+}
+
+pub fn bills_csv(issued: [Bill]) -> Text { as_csv(bill_rows(issued)) }
