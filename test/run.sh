@@ -51,3 +51,21 @@ awk 'BEGIN {
 expect_exit 0 large.csv round-* --print csv
 right=$(awk -F, 'NR > 1 && $4 == $2 && $5 == $2 * 240' out | wc -l)
 [ "$right" -eq 2000 ] || { echo "only $right of 2000 households are right"; exit 1; }
+
+# The same twenty years, with a tariff for each month and a payment of 100 from each house in each.
+awk 'BEGIN {
+  print "from,minimum,above,rate" > "tariff.csv"
+  print "receipt,month,ward,house,amount" > "payments.csv"
+  for (month = 0; month < 240; month++) {
+    name = (2063 + int(month / 12)) "-" (month % 12 + 1)
+    print name ",100,20,8.25" > "tariff.csv"
+    for (ward = 1; ward <= 10; ward++) for (house = 1; house <= 200; house++)
+      print ++receipt "," name "," ward "," house ",100" > "payments.csv"
+  }
+}'
+expect_exit 0 large.csv round-* --tariff tariff.csv --payments payments.csv --print bills
+right=$(awk '$NF == "घर" && $3 == $2 && $8 == ($2 > 20 ? ($2 - 20) * 8.25 * 240 : 0)' out | wc -l)
+[ "$right" -eq 2000 ] || { echo "only $right of 2000 bills are right"; exit 1; }
+expect_text out 'Owed 322542000.00, in credit 0.00, paid this month 200000.00'
+
+expect_exit 0 homes.csv पुस.txt --tariff lost.csv --payments broken.txt
