@@ -2,7 +2,8 @@
 
 `meterbook` reads the meter rounds that a cooperative's reader types into a phone, in Nepali, English
 or a mix. It tells rollovers from replaced meters and slips of the thumb, and prints each household's
-use for the latest month and a list, in walking order, of meters to visit again.
+use for the latest month and a list, in walking order, of meters to visit again. Given a tariff, it
+prints bills in rupees.
 
 ## Running it
 
@@ -34,8 +35,8 @@ heading**, and run it again. At the end of the file, it would count for the last
 
 A month with no real reading is estimated. The next real reading makes up the difference, so `use`
 can be negative, as a credit. `total` is all use since the opening reading. The program saves nothing,
-so correcting an old round or the register reworks the months after it. Then bill the household
-its `total` less what it has already been billed.
+so correcting an old round or the register reworks the months after it. If you bill from the use table,
+then bill the household its `total` less what it has already been billed.
 
 What a household may have used is the sum of each month's own maximum since its last real reading.
 Readings, rollovers, replacements and the list's ranges and hints all go by that sum. The `max` column
@@ -82,11 +83,72 @@ end and new start as the house's latest believed replacement is a repeat. It cou
 of its third number, keeping any `confirmed` and ignoring any `digits`. If an old meter's dial is dead,
 give its last real reading as its end.
 
+## Bills
+
+    out/meterbook sample/register.csv sample/*.txt --print bills \
+      --tariff sample/tariff.csv --payments sample/payments.csv
+
+prints the latest month's bills, in walking order:
+
+    Bills for 2083-09, in rupees
+
+    ward  house  units  previous   charge  adjusted     paid      due  basis               name
+       3      7     47    300.00   316.00      0.00   300.00   316.00  read                सीता राई
+       3      2     15    520.00   100.00   -160.00   520.00   -60.00  read over 2 months  Pemba Sherpa
+       3      5     30    360.00   180.00      0.00     0.00   540.00  estimated           हरि गुरुङ
+       3      9     38    440.00   244.00      0.00     0.00   684.00  read                Maya Tamang
+       1      2    305   2860.00  3017.50      0.00     0.00  5877.50  read                Gopal's mill
+       1      4     23    264.00   124.00      0.00     0.00   388.00  estimated           धन बहादुर मगर
+       1      6     95   1572.50   812.50      0.00  1572.50   812.50  estimated           Health post
+
+    Owed 8618.00, in credit 60.00, paid this month 2392.50
+
+- `units` is this month's estimate or share, and `charge` is what it costs.
+- `previous` is all earlier charges and adjustments, less all earlier payments.
+- `paid` is the payments dated this month.
+- `due` is previous + charge + adjusted − paid. A credit is negative, and carries forward.
+
+An estimated month is charged on its estimate. The next real reading shares the dials' units evenly
+among the months since the last one, and leftover units go one each to the latest months. Each share
+is priced by its own month's tariff, and `adjusted` is the earlier months' new cost less what they were
+charged. Above, Pemba was charged 260 for an estimate of 40, and that month's share of 15 costs 100.
+
+**Nothing is saved, so correcting an old round, tariff or payment reworks `previous`.** Keep every old
+tariff and payment in its file. To change prices, add rows with a new `from`.
+
+`--print bills-csv` prints just the heading row and the households' rows, for a spreadsheet. Bills get
+the use table's warnings and exit codes. The other outputs read neither of the two files below, whose
+columns, digits and months are read like the register's, with rows in any order. Money is rupees with
+no sign: up to seven digits, then optionally a point and one or two more.
+
+**The tariff** is needed:
+
+    from,minimum,above,rate
+    2083-07,100,20,8
+    2083-07,100,50,10.50
+
+Rows with the same `from` are one tariff, in force from that month until the next. A month costs the
+minimum, even with no use, plus each unit beyond a row's `above` at its `rate`, up to the next `above`.
+So 60 units cost 100 + 30 × 8 + 10 × 10.50 = 445.
+
+**Payments** are optional:
+
+    receipt,month,ward,house,amount
+    101,2083-08,3,7,260
+
+A receipt is a whole number, and rows that agree in all five values count once. A payment dated after
+the latest round is checked, but doesn't count yet. One before a house's first bill is an advance.
+
+Bills are refused, with exit code 2, if a month to be billed has no tariff, however old it is, or if a
+sum is too large to hold exactly. So are these, with their file and line: a missing column, a bad value,
+a tariff with two minimums or the same `above` twice, a payment for a house that isn't in the register,
+and a receipt whose rows disagree.
+
 ## What's proved, and what's only tested
 
-The proofs start from the register's households and from what each typed line was understood to say.
-They end at the figures and the two lists, before these are laid out as text. Proved, for any number
-of households, lines and months:
+The proofs start from the register's households, the tariffs and payments as they were read, and what
+each typed line was understood to say. They end at the figures, the bills and the two lists, before
+these are laid out as text. Proved, for any number of households, lines and months:
 
 - **Lines.** Each line is blank or a heading, or reaches an open household in the ward whose heading
   it's under, or is among the lines left out. A house gets all of its own lines and no others, and no
@@ -116,15 +178,29 @@ of households, lines and months:
 - **Visits.** The list has each household without a real reading once, in the register's order, and
   no other.
 - **Numbers.** A run of digits has its decimal value, whichever script each digit is in, up to 2^56.
+- **Prices.** A month costs the minimum of the latest tariff that has begun, plus each unit at its
+  band's rate. Adding a tariff changes neither what an earlier month costs, nor what a household had
+  been charged by then. Bills are refused for want of a tariff exactly when a month to bill has none.
+- **Catching up.** Once a meter is really read, the charges and adjustments since the last real
+  reading total exactly what the shares cost, whatever was estimated between. The shares add up to
+  what the dials show, and a later month's is the same as an earlier one's or one more.
+- **What's due.** Each open household's bill goes by the same readings and estimates as its use. Its
+  `due` is all that it's been charged less all that it's paid up to this month, to the paisa, and its
+  other figures are as described above.
+- **Receipts.** Each receipt that's been taken in counts once. Adding it again changes nothing, and is
+  refused exactly when it disagrees. That each row of the file is taken in is only tested.
 
-src/placing.stet says where each line has to go, and src/ledger.stet what each account has to hold.
+src/placing.stet says where each line has to go, src/ledger.stet what each account has to hold, and
+src/dues.stet what each household has to have been charged.
 
-Only tested: reading the register's columns, splitting a round into lines and a line into numbers and
-words, deciding what those say, the hints, how main joins the parts, the exit code, and all the text
-that's printed. Two tests compare the whole command with simulated villages whose true use is known.
-Another types generated rounds, and finds each line again in the output. Others lose headings in
-various ways, and compare repeats with plain readings. A script runs twenty years
-of 2,000 households, which takes under a second. The program can only read the files it's given.
+Only tested: reading the three CSV files and their amounts, splitting a round into lines and a line into
+numbers and words, deciding what those say, the hints, which month is named as having no tariff, which
+bills are too large, their closing totals, how main joins the parts, the exit code, and all the text
+that's printed. Three tests compare the whole command with simulated villages whose true use is known,
+one of them with tariffs and payments. Another types generated rounds, and finds each line again in the
+output. Others lose headings in various ways, and compare repeats with plain readings. A script runs
+twenty years of 2,000 households, and bills them with 480,000 payments, each in under a second. The
+program can only read the files it's given.
 
 Some slips can't be told from what was meant:
 

@@ -53,6 +53,29 @@ test "the sample village" with scenarios {
   })
 }
 
+const sample_bills = """
+  Bills for 2083-09, in rupees
+
+  ward  house  units  previous   charge  adjusted     paid      due  basis               name
+     3      7     47    300.00   316.00      0.00   300.00   316.00  read                सीता राई
+     3      2     15    520.00   100.00   -160.00   520.00   -60.00  read over 2 months  Pemba Sherpa
+     3      5     30    360.00   180.00      0.00     0.00   540.00  estimated           हरि गुरुङ
+     3      9     38    440.00   244.00      0.00     0.00   684.00  read                Maya Tamang
+     1      2    305   2860.00  3017.50      0.00     0.00  5877.50  read                Gopal's mill
+     1      4     23    264.00   124.00      0.00     0.00   388.00  estimated           धन बहादुर मगर
+     1      6     95   1572.50   812.50      0.00  1572.50   812.50  estimated           Health post
+
+  Owed 8618.00, in credit 60.00, paid this month 2392.50
+
+  """
+
+test "the sample village's bills" with scenarios {
+  with_sample(() => {
+    options = "--print bills --tariff tariff.csv --payments payments.csv"
+    expect run_command("{earlier} 2083-09.txt {options}") == CommandResult { stdout: sample_bills }
+  })
+}
+
 test "each part can be printed alone" with scenarios {
   with_sample(() => {
     expect run_command("{earlier} 2083-09.txt --print use").stdout == sample_use
