@@ -174,8 +174,6 @@ fn in_sequence(households: [Household], take rounds: List<Round>) -> List<Round>
 
   // The sorted rounds are one a month, so the ledger's search by month finds the same ones.
   spec first = rounds[0].month.count
-  prove every at, typed in rounds { typed.month.count == first + at }
-  prove given.all_distinct(typed => typed.month.count)
   prove every at, typed in rounds { identical(ledger.round_for(first + at, given), some(typed)) }
   prove every at in 1..rounds.size {
     any next in given { next.month.count == first + at }

@@ -105,6 +105,8 @@ pub fn latest(history: History, schedule: Schedule) -> Charge {
     invariant done - tab.unread == dues.settled(done, history)
     invariant tab.last_read.count == history.household.opened.count + done - tab.unread
     invariant tab.settled == dues.charged(done - tab.unread, history, schedule)
+
+    // The tab always holds all that has been charged.
     invariant tab.settled + tab.estimated == dues.charged(done, history, schedule)
 
     tab.add(tab.charge(figure, schedule))

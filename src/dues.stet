@@ -79,8 +79,6 @@ pub proof fn new_tariff_spares_earlier_bills(
 
   prove every month in 0..=history.household.opened.count + months {
     every units: Int { after.cost(month, units) == before.cost(month, units) }
-  } by {
-    tariff.new_tariff_spares_earlier_months(before, after, added, month, units)
   }
 
   if months > 0 {

@@ -45,7 +45,6 @@ fn Tariff.price(self, units: Size) -> i128 {
     unpriced = band.above
   }
 
-  proof at_one_rate(self, 0, unpriced, 0)
   paisa
 }
 
