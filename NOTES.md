@@ -1,7 +1,13 @@
 # Notes
 
 ## Open questions
-None.
+- **What if an empty house's meter is read, and has moved?** An empty month is meant to have no use
+  and no share, but then units would be lost, against rules 1 and 10. For now those rules win, in just
+  these two cases, and the `basis` is still `empty`:
+  - If a believed reading in an empty month differs from the estimates since the last one, the month's
+    `use` is that difference, as for any real reading, and not 0.
+  - If every month since the last real reading was empty, the month of the new reading is billed for
+    all that the dials show. Should those units be spread over the empty months instead?
 
 ## Rules that must always hold
 1. Once my meter is really read, my use since the last real reading totals exactly what the dials
@@ -21,6 +27,8 @@ None.
 11. What I owe is all that I've been charged less all that I've paid, to the paisa, with each receipt
     counted once.
 12. A new tariff never changes what an earlier month costs.
+13. I'm never charged on an estimate for a month in which my house is marked empty.
+14. A house that's never marked empty gets the same use, bills and visits as if there were no such mark.
 
 These go by what the rounds say. README.md lists the slips that can't be told from what was meant.
 
@@ -58,6 +66,13 @@ These go by what the rounds say. README.md lists the slips that can't be told fr
   is blank. One with only words such as "house" or "meter" is named, but doesn't end its ward.
 - A round's line ends at CR LF, or at any white space other than a space or a tab.
 - If a round gives a house two maximums, the first holds and the second is named as left out.
+- A line marks a house empty only if it has just the house's number and one `empty` or `खाली`, apart
+  from a note and words such as "house" or "meter". So `7 meter empty` does, and `7 empty confirmed` is
+  garbled.
+- An empty month with no real reading has a use of 0 whatever the reason, even a doubted number or an
+  unsettled replacement. The hint at what was meant takes 0 as that month's usual use.
+- On the list, "The house was empty." replaces only the reasons for a locked door and for no reading.
+  The `empty` lines are quoted among the house's others, in line order.
 - When the list says to confirm a doubted number, it gives the use since the last real reading that
   this would accept.
 - Lines left out of an earlier round are only counted, and don't change the exit code.
