@@ -130,6 +130,12 @@ test "a maximum that's repeated for an unknown house is listed each time" {
     == [(3, :unknown_house), (4, :unknown_house)]
 }
 
+test "a mark of an empty house that reaches no account is listed" {
+  typed = round.parse("month 2083-12\n1 empty\nward 1\n9 empty\n1 empty\n2 empty\n9 empty")
+  expect left_out(village(), typed).map(stray => (stray.line.number, stray.problem))
+    == [(2, :no_ward), (4, :unknown_house), (6, :not_open_yet), (7, :unknown_house)]
+}
+
 test "the archive has each open household's estimates and readings, from its first month on" {
   rounds = ["month 2084-02\nward 1\n1 140", "month 2083-11", chait, baisakh]
   kept = archive(village(), rounds.map(text => round.parse(text)))

@@ -33,6 +33,7 @@ pub data Round {
   wards: Set<Size> = Set(),  // those that have a heading
   entries: Map<Address, List<Entry>> = Map(),
   declarations: Map<Address, Declaration> = Map(),
+  vacancies: Map<Address, List<Line>> = Map(),  // the lines that mark each house empty
   strays: List<Stray> = [],
 }
 
@@ -44,6 +45,7 @@ pub type Meaning =
   | ward(Size)
   | visit(house: Size, visit: Visit, may_hide_heading: Bool)
   | maximum(house: Size, maximum: Maximum)
+  | empty(house: Size)
   | unknown
 
 pub data Understood { line: Line, meaning: Meaning }
@@ -148,6 +150,7 @@ fn meaning(typed: Str) -> Meaning {
   if ward_heading(tokens) is some(ward) { return :ward(ward) }
   house = house_number(tokens) else return :unknown
   if new_maximum(tokens[1..]) is some(maximum) { return :maximum(house, maximum) }
+  if tokens[1..] is [:keyword(:empty)] { return :empty(house) }
   said = visit(tokens[1..], typed)
   is_doubtful = may_hide_heading(tokens, said)
 
@@ -269,7 +272,10 @@ pub fn parse(text: Str) -> Round {
       (:maximum(house, maximum), some(current)) => {
         round.declare(Address { ward: current, house }, line, maximum)
       }
-      (:visit(_, _, _) | :maximum(_, _), none) =>
+      (:empty(house), some(current)) => {
+        round.vacancies.get_or_insert(Address { ward: current, house }, []).push(line)
+      }
+      (:visit(_, _, _) | :maximum(_, _) | :empty(_), none) =>
         round.strays.push(Stray { line, problem: :no_ward })
       (:only_fillers, _) => round.strays.push(Stray { line, problem: :not_understood })
       (:unknown, _) => {
@@ -297,12 +303,18 @@ pub fn Round.house_lines(self) -> List<(Address, Line)> {
     every entry in entries { result.has((address, entry.line)) }
   }
 
+  claim every address, marks in @vacancies {
+    every line in marks { result.has((address, line)) }
+  }
+
   var lines = List<(Address, Line)>()
   for address, declared in @declarations {
     lines.append(declared.lines.map(line => (address, line)))
   }
 
   for address, entries in @entries { lines.append(entries.map(entry => (address, entry.line))) }
+
+  for address, marks in @vacancies { lines.append(marks.map(line => (address, line))) }
 
   lines
 }

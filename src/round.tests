@@ -185,5 +185,32 @@ test "a house's remark isn't taken for a heading" {
   expect said("11 {remark}\n12 4521") == :seen(:reading(4521), false)
 }
 
+// The numbers of those lines, in ward 1, that mark house 12 empty.
+fn marks(lines: Str) -> List<Size> {
+  round = parse("month 2083-09\nward 1\n{lines}")
+  found = round.vacancies.get(Address { ward: 1, house: 12 }) else return []
+  found.map(line => line.number)
+}
+
+test "a line that marks a house empty doesn't compete with its others, or end the ward" {
+  mark = each("12 empty", "१२ खाली", "१२ घर खाली # कतार", "House no. 12: EMPTY", "12 meter empty")
+  other = each("", "12 4521", "12 locked", "12 45o1", "12 replaced 4600 0 15", "12 max 150")
+  lines = "{mark}\n{other}\n{mark}"
+  expect marks(lines) == [3, 5]
+  expect said(lines) == said(other)
+}
+
+test "on any other line, \"empty\" is a word like any other" (before: Pieces, after: Pieces) {
+  if (before + after).all(piece => piece is :meter) { return }
+  start = each("{house_line(before)}", "ward {house_line(before)}", "")
+  end = after.map(piece => piece.typed).join(" ")
+  expect meaning("{start} {each("empty", "खाली")} {end}") == meaning("{start} dog {end}")
+}
+
+expect said("12 locked, house empty") == :locked
+
+expect said(each("12 1020 empty", "12 empty confirmed", "12 not empty", "12 empty खाली"))
+  == :garbled
+
 expect parse(each("", "ward 1\n1 10", "2083-09", "month 2083-13")) fails Invalid { line: 1, .. }
 expect parse("month 2083-09\n2083 Poush\n2083 Magh") fails Invalid { line: 3, .. }

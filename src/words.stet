@@ -1,7 +1,7 @@
 // Splits a hand-typed line into numbers and words, in Nepali or English.
 import unicode
 
-pub type Keyword = month | ward | locked | replaced | new | confirmed | digits | max
+pub type Keyword = month | ward | locked | replaced | new | confirmed | digits | max | empty
 
 pub type Token = number(Size) | keyword(Keyword) | word(Text)
 
@@ -14,6 +14,7 @@ table keyword(word: Str) -> Keyword? {
   "confirmed" or "pakka" or "पक्का"          => :confirmed
   "digits" or "अंक" or "अङ्क"                 => :digits
   "max" or "सीमा"                           => :max
+  "empty" or "खाली"                         => :empty
   else                                      => none
 }
 
