@@ -20,7 +20,7 @@ pub type Reason = locked | missed | garbled | conflicting | unsettled_replacemen
 pub type Basis = real(Movement) | estimated(Reason)
 
 // A month's use. It's negative if earlier estimates came to more than the dials now show.
-pub data Use { units: Int, basis: Basis }
+pub data Use { units: Int, basis: Basis, is_empty: Bool }
 
 pub type Account {
   pub readonly maximum: Maximum,
@@ -97,12 +97,14 @@ fn Account.assess(self, visit: Visit) -> Basis {
   }
 }
 
-// Call this once for each month, in order.
-pub fn Account.close_month(edit self, visit: Visit) -> Use {
+// Call this once for each month, in order. `is_empty` says that the house is marked empty in it.
+// That only stops an estimate: a real reading counts in full, or its units would be lost.
+pub fn Account.close_month(edit self, visit: Visit, is_empty: Bool) -> Use {
   spec before = old self
   spec allowed = before.declared + before.maximum
 
   claim @total == before.total + result.units and @maximum == before.maximum
+  claim result.is_empty == is_empty
 
   // Exactly the credible sightings are real, apart from a plain reading of an unknown meter.
   claim (result.basis is :real(_))
@@ -127,7 +129,7 @@ pub fn Account.close_month(edit self, visit: Visit) -> Use {
   claim if result.basis is :estimated(_) {
     @meter == before.meter
       and @monthly_average == before.monthly_average
-      and result.units == min(before.monthly_average, before.maximum)
+      and result.units == (if is_empty { 0 } else { min(before.monthly_average, before.maximum) })
       and @estimates == before.estimates + [result.units]
   }
 
@@ -158,15 +160,15 @@ pub fn Account.close_month(edit self, visit: Visit) -> Use {
       @total += units
       @awaits_replacement = false
       if visit is :seen(:replacement(change), _) { @replacement = change }
-      Use { units, basis }
+      Use { units, basis, is_empty }
     }
     :estimated(_) => {
-      units = @estimate()
+      units: Size = if is_empty { 0 } else { @estimate() }
       @estimates.push(units)
       @declared += @maximum
       @total += units
       if reports_replacement(visit) { @awaits_replacement = true }
-      Use { units, basis }
+      Use { units, basis, is_empty }
     }
   }
 }

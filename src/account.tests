@@ -8,7 +8,7 @@ fn replaced(old_final: dial.Typed, new_start: dial.Typed, new_now: dial.Typed) -
 fn months(opening: Int, visits: [Visit]) -> Text {
   var account = Account(Meter { digits: 4, shows: opening }, 100), figures = List<Text>()
   for visit in visits {
-    use = account.close_month(visit)
+    use = account.close_month(visit, is_empty: false)
     figures.push(if use.basis is :real(_) { "{use.units}" } else { "~{use.units}" })
   }
 

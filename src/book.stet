@@ -78,6 +78,7 @@ fn statement(household: Household, edit account: Account, typed: Round) -> State
   claim result.visit == ledger.of(old account).visit_to(household.address, typed)
   claim ledger.of(account) == ledger.of(old account).after_round(household.address, typed)
   claim result.shows(ledger.of(old account), ledger.of(account))
+  claim result.use.is_empty == typed.vacancies.has(household.address)
 
   // The same change of meter is never billed twice running.
   claim if result.visit is :seen(:replacement(change), _)
@@ -95,9 +96,15 @@ fn statement(household: Household, edit account: Account, typed: Round) -> State
     account.declare(declared.maximum)
   }
 
+  marks = typed.vacancies.get(household.address)
+  if marks is some(found) {
+    lines.extend(found)
+    lines.sort_by(line => line.number)
+  }
+
   before = copy account
   visit = round.combine(visits)
-  use = account.close_month(visit)
+  use = account.close_month(visit, is_empty: marks is not none)
   Statement { household, before, lines, visit, use, total: account.total }
 }
 
@@ -125,6 +132,10 @@ fn close_round(households: [Household], edit accounts: [Account], typed: Round) 
     any at, household in households {
       row.household == household and row.shows(ledger.of(old accounts[at]), ledger.of(accounts[at]))
     }
+  }
+
+  claim every row in result.statements {
+    row.use.is_empty == typed.vacancies.has(row.household.address)
   }
 
   var statements = List<Statement>()
@@ -212,6 +223,14 @@ pub fn latest_page(households: [Household], take rounds: List<Round>) -> Page {
         ledger.at_end_of(result.month.count - 1, row.household, old rounds),
         ledger.at_end_of(result.month.count, row.household, old rounds),
       )
+    }
+  }
+
+  // A house is empty just if this month's round says so, and then nothing is estimated for it.
+  claim if succeeds {
+    every row in result.statements {
+      row.use.is_empty == ledger.is_empty_in(result.month.count, row.household, old rounds)
+        and if row.use.is_empty and row.use.basis is :estimated(_) { row.use.units == 0 }
     }
   }
 

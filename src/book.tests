@@ -136,6 +136,24 @@ test "a mark of an empty house that reaches no account is listed" {
     == [(2, :no_ward), (4, :unknown_house), (6, :not_open_yet), (7, :unknown_house)]
 }
 
+test "nothing is estimated for an empty month, whatever else its round says" {
+  other = each("", "1 locked", "1 5o", "1 5000", "1 9995\n1 9996", "1 replaced", "1 max 150")
+  expect sita_after(["1 9990", "{other}\n1 empty"]) == "0/40"
+  expect sita_after(["1 9990", "{other}\n1 empty", ""]) == "40/80"
+}
+
+test "an empty month counts in the sum of maximums, and in the average" {
+  expect sita_after(["1 empty", "1 0150"]) == "200/200"
+  expect sita_after(["1 empty", "1 0151"]) == "0/0"
+  expect sita_after(["1 empty", "1 0010", "1 locked"]) == "30/90"
+}
+
+test "a reading in an empty month loses no units, and later ones start from it" {
+  expect sita_after(["1 9990", "1 empty\n1 9995"]) == "5/45"
+  expect sita_after(["1 9990", "1 empty\n1 9995", "1 9999"]) == "4/49"
+  expect sita_after(["1 9990", "1 locked", "1 empty\n1 9995"]) == "-35/45"
+}
+
 test "the archive has each open household's estimates and readings, from its first month on" {
   rounds = ["month 2084-02\nward 1\n1 140", "month 2083-11", chait, baisakh]
   kept = archive(village(), rounds.map(text => round.parse(text)))

@@ -34,7 +34,7 @@ pub spec fn of(account: Account) -> Ledger {
   }
 }
 
-pub spec fn Ledger.after_visit(self, visit: Visit) -> Ledger {
+pub spec fn Ledger.after_visit(self, visit: Visit, is_empty: Bool) -> Ledger {
   months = @unread + 1
   declared = @declared + @maximum
   if visit is :seen(sighting, is_confirmed)
@@ -62,7 +62,7 @@ pub spec fn Ledger.after_visit(self, visit: Visit) -> Ledger {
   Ledger {
     ..self,
     unread: months,
-    estimated: @estimated + min(@average, @maximum),
+    estimated: if is_empty { @estimated } else { @estimated + min(@average, @maximum) },
     declared,
     awaits_replacement: @awaits_replacement or account.reports_replacement(visit),
   }
@@ -92,11 +92,15 @@ pub spec fn Ledger.after_round(self, address: Address, typed: Round) -> Ledger {
     @maximum
   }
 
-  Ledger { ..self, maximum }.after_visit(@visit_to(address, typed))
+  Ledger { ..self, maximum }.after_visit(@visit_to(address, typed), typed.vacancies.has(address))
 }
 
 pub spec fn round_for(month: Int, rounds: [Round]) -> Round? {
   rounds.first_where(typed => typed.month.count == month)
+}
+
+pub spec fn is_empty_in(month: Int, household: Household, rounds: [Round]) -> Bool {
+  round_for(month, rounds) is some(typed) and typed.vacancies.has(household.address)
 }
 
 // The household's ledger at the end of a month. Rounds are found by month, so they may be in any

@@ -294,6 +294,113 @@ test "the range to expect adds up each month's own maximum" with scenarios {
   })
 }
 
+const three_houses: [Str] = [
+  "1,7,सीता राई,4,100,2083-06,1000",
+  "1,2,Pemba,4,100,2083-06,2000",
+  "1,5,Hari,4,100,2083-06,3000",
+]
+
+const all_read = "ward 1\n7 1040\n2 2030\n5 3060"
+
+test "an empty house has no use, and is on the list to visit again" with scenarios {
+  with_sample(() => {
+    rounds = [all_read, "ward 1\n7 empty\n2 locked\n५ ताला\n५ घर खाली # कतार"]
+    stdout = """
+      Use in 2083-08
+
+      ward  house  reading  use  total  max  basis      name
+         1      7             0     40  100  empty      सीता राई
+         1      2            30     60  100  estimated  Pemba
+         1      5             0     60  100  empty      Hari
+
+      Visit again for 2083-08, in walking order
+
+      Ward 1
+        House 7, सीता राई
+          The house was empty.
+          Line 3: 7 empty
+          Last read 1 month ago, at 1040. Expect 1040 to 1140.
+        House 2, Pemba
+          The door was locked.
+          Line 4: 2 locked
+          Last read 1 month ago, at 2030. Expect 2030 to 2130.
+        House 5, Hari
+          The house was empty.
+          Line 5: ५ ताला
+          Line 6: ५ घर खाली # कतार
+          Last read 1 month ago, at 3060. Expect 3060 to 3160.
+
+      """
+    expect run_village(three_houses, rounds, "both") == CommandResult { stdout }
+  })
+}
+
+test "an empty house's reading is judged as usual" with scenarios {
+  with_sample(() => {
+    rounds = [
+      all_read,
+      "ward 1\n7 empty\n2 2060\n5 empty",
+      "ward 1\n7 1040\n७ खाली\n7 empty\n2 2090 empty\n5 empty\n5 30.60",
+    ]
+    stdout = """
+      Use in 2083-09
+
+      ward  house  reading  use  total  max  basis      name
+         1      7     1040    0     40  100  empty      सीता राई
+         1      2            30     90  100  estimated  Pemba
+         1      5             0     60  100  empty      Hari
+
+      Visit again for 2083-09, in walking order
+
+      Ward 1
+        House 2, Pemba
+          The line can't be made out.
+          Line 6: 2 2090 empty
+          Last read 1 month ago, at 2060. Expect 2060 to 2160.
+        House 5, Hari
+          The line can't be made out.
+          Line 7: 5 empty
+          Line 8: 5 30.60
+          Last read 2 months ago, at 3060. Expect 3060 to 3260.
+
+      """
+    expect run_village(three_houses, rounds, "both") == CommandResult { stdout }
+  })
+}
+
+test "a house is empty for that round alone, and only by a line of its own" with scenarios {
+  with_sample(() => {
+    rounds = [
+      all_read,
+      "ward 1\n7 empty\n2 empty\n5 empty",
+      "ward 1\n2 locked, house empty\n5 empty\n5 max 150",
+    ]
+    stdout = "\u{feff}ward,house,reading,use,total,max,basis,name\r\n"
+      + "1,7,,40,80,100,estimated,सीता राई\r\n"
+      + "1,2,,30,60,100,estimated,Pemba\r\n"
+      + "1,5,,0,60,150,empty,Hari\r\n"
+    expect run_village(three_houses, rounds, "csv") == CommandResult { stdout }
+  })
+}
+
+test "a line that marks an unknown house empty is named" with scenarios {
+  with_sample(() => {
+    rounds = [all_read, "ward 1\n7 empty\n9 empty\n2 2050\n5 3100"]
+    stdout = """
+      Use in 2083-08
+
+      ward  house  reading  use  total  max  basis  name
+         1      7             0     40  100  empty  सीता राई
+         1      2     2050   20     50  100  read   Pemba
+         1      5     3100   40    100  100  read   Hari
+
+      """
+    stderr =
+      "meterbook: round1:4: left out \"9 empty\": the register has no such house in this ward\n"
+    expect run_village(three_houses, rounds) == CommandResult { exit_code: 1, stdout, stderr }
+  })
+}
+
 test "unusable input gives a reason and no figures" with scenarios {
   (arguments, message) = each(
     ("register.csv lost", "lost: no such file or folder"),

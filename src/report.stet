@@ -12,6 +12,7 @@ fn reading(row: Statement) -> Text {
 }
 
 fn basis(row: Statement) -> Text {
+  if row.use.is_empty { return "empty" }
   :real(moved) = row.use.basis else return "estimated"
   var marks = List<Str>()
   if row.visit is :seen(:replacement(_), _) { marks.push("replaced") }

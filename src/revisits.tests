@@ -31,6 +31,17 @@ test "each reason is explained" {
   expect list_after(["1 9940"], maximum: 10_000).contains("more than half the dial")
 }
 
+test "an empty house keeps any reason but a locked door or no reading" {
+  other = each("1 99 60", "1 9960\n1 9970", "1 99600", "1 9940", "1 9599", "1 replaced")
+  expect list_after(["1 empty\n{other}"]).replace("    Line 3: 1 empty\n", "")
+    == list_after(["\n{other}"])
+}
+
+test "an empty house's lines are quoted in line order" {
+  expect list_after(["1 empty\n1 locked\n1 max 50\n1 empty"]).lines()[4..8].map(line => line.trim())
+    == ["The house was empty.", "Line 3: 1 empty", "Line 4: 1 locked", "Line 6: 1 empty"]
+}
+
 test "the expected range grows each month, and is left out when it would mislead" {
   way_out = "If it wasn't replaced, correct the earlier round that says it was."
   expect list_after(["", ""]).ends_with("Last read 2 months ago, at 9950. Expect 9950 to 0150.\n")
