@@ -250,8 +250,9 @@ pub fn latest_page(households: [Household], take rounds: List<Round>) -> Page {
   close_round(households, edit accounts, sorted[latest])
 }
 
-// A month's estimate, or all that the dials show since the last real reading.
-pub type Figure = estimated(Size) | read(Size)
+// A month's estimate, or all that the dials show since the last real reading. An empty month has no
+// estimate, but may have a real reading.
+pub type Figure = estimated(Size) | read(Size) | empty(shown: Size?)
 
 // `figures` has one for each month since the household opened, oldest first.
 pub data History { household: Household, figures: List<Figure> }
@@ -263,14 +264,22 @@ pub data Archive { month: Month, histories: List<History> }
 spec fn Figure.is_right(self, at: Int, household: Household, rounds: [Round]) -> Bool {
   before = ledger.at_end_of(household.opened.count + at, household, rounds)
   after = ledger.at_end_of(household.opened.count + at + 1, household, rounds)
-  match self {
-    :estimated(units) => after.unread > 0 and units == after.total() - before.total()
-    :read(units) => after.unread == 0 and units == after.metered - before.metered
-  }
+  (self is :empty(_)) == ledger.is_empty_in(household.opened.count + at + 1, household, rounds)
+    and match self {
+      :estimated(units) => after.unread > 0 and units == after.total() - before.total()
+      :empty(none) => after.unread > 0 and after.total() == before.total()
+      :read(units) | :empty(some(units)) =>
+        after.unread == 0 and units == after.metered - before.metered
+    }
 }
 
 fn figure(use: Use) -> Figure {
-  if use.basis is :real(moved) { :read(moved.units) } else { :estimated(Size(use.units)) }
+  match (use.basis, use.is_empty) {
+    (:real(moved), false) => :read(moved.units)
+    (:real(moved), true) => :empty(moved.units)
+    (:estimated(_), false) => :estimated(Size(use.units))
+    (:estimated(_), true) => :empty(none)
+  }
 }
 
 // Like latest_page, but keeps every month's figure.

@@ -4,7 +4,7 @@ import ./dues
 import ./month { Month }
 import ./tariff { Schedule }
 
-pub type Basis = estimated | read(months: Size)
+pub type Basis = estimated | read(months: Size) | empty
 
 pub data Charge {
   units: Size,  // the month's estimate or share
@@ -22,6 +22,25 @@ fn share(units: Size, months: Size, at: Size) -> Size {
   units / months + if at >= months - units % months { 1 } else { 0 }
 }
 
+// The share of each month that a real reading covers. An empty month gets none. But if they're all
+// empty, the units would be lost, so they go to the month of the reading, as in the use table.
+fn shares(units: Size, months: [Figure]) -> List<Size> {
+  require not months.is_empty()
+  claim result.size == months.size
+  claim every at, dealt in result { dealt == dues.share_among(units, months, at) }
+
+  sharing = months.count(figure => figure is not :empty(_))
+  var dealt = List.filled(months.size, Size(0)), served: Size = 0
+  for at, figure in months {
+    if figure is :empty(_) { continue }
+    dealt[at] = share(units, sharing, served)
+    served += 1
+  }
+
+  if sharing == 0 { dealt[months.size - 1] = units }
+  dealt
+}
+
 // What a household has been charged so far.
 data Tab {
   last_read: Month,
@@ -35,44 +54,53 @@ fn Tab.price(self, at: Size, units: Size, schedule: Schedule) -> i128 {
   schedule.price(Month { count: @last_read.count + 1 + at }, units)
 }
 
-fn Tab.charge(self, figure: Figure, schedule: Schedule) -> Charge {
+// The charge for the last of `months`, which are all those since the last real reading.
+fn Tab.charge(self, months: [Figure], schedule: Schedule) -> Charge {
+  require months.size == @unread + 1
+
   // With what was charged since the last real reading, a real one totals what the shares cost.
-  claim if figure is :read(shown) {
+  claim if months[@unread] is :read(shown) | :empty(some(shown)) {
     @estimated + result.cost + result.adjustment
-      == dues.shares_cost(shown, @last_read.count + 1, @unread + 1, schedule)
+      == dues.shares_cost(shown, @last_read.count + 1, months, schedule)
   }
 
-  earlier = @settled + @estimated
-  match figure {
-    :estimated(units) => {
-      cost = @price(@unread, units, schedule)
-      Charge { units, basis: :estimated, earlier, cost, adjustment: 0 }
-    }
-    :read(shown) => {
-      months = @unread + 1
+  figure = months[@unread]
+  (units, adjustment): (Size, i128) = match figure {
+    :estimated(estimate) => (estimate, 0)
+    :empty(none) => (0, 0)
+    :read(shown) | :empty(some(shown)) => {
+      dealt = shares(shown, months)
       var repriced: i128 = 0
       for at in 0..@unread {
-        invariant repriced == range_list(0, at)
-          .sum(done => schedule.cost(@last_read.count + 1 + done, dues.share(shown, months, done)))
+        invariant repriced == range_list(0, at).sum(
+          done => schedule.cost(@last_read.count + 1 + done, dues.share_among(shown, months, done))
+        )
 
-        repriced += @price(at, share(shown, months, at), schedule)
+        repriced += @price(at, dealt[at], schedule)
       }
 
-      units = share(shown, months, @unread)
-      cost = @price(@unread, units, schedule)
-      Charge { units, basis: :read(months), earlier, cost, adjustment: repriced - @estimated }
+      (dealt[@unread], repriced - @estimated)
     }
   }
+
+  basis: Basis = match figure {
+    :estimated(_) => :estimated
+    :read(_) => :read(months.size)
+    :empty(_) => :empty
+  }
+
+  cost = @price(@unread, units, schedule)
+  Charge { units, basis, earlier: @settled + @estimated, cost, adjustment }
 }
 
-fn Tab.add(edit self, charge: Charge) {
-  match charge.basis {
-    :estimated => {
+fn Tab.add(edit self, figure: Figure, charge: Charge) {
+  match figure {
+    :estimated(_) | :empty(none) => {
       @unread += 1
       @estimated += charge.cost
     }
-    :read(months) => self = Tab {
-      last_read: Month { count: @last_read.count + months },
+    :read(_) | :empty(some(_)) => self = Tab {
+      last_read: Month { count: @last_read.count + @unread + 1 },
       settled: charge.earlier + charge.cost + charge.adjustment,
     }
   }
@@ -80,11 +108,15 @@ fn Tab.add(edit self, charge: Charge) {
 
 // Whether these are the units and the basis of the history's latest month.
 pub spec fn is_charged_on(units: Int, basis: Basis, history: History) -> Bool {
-  months = history.figures.size - dues.settled(history.figures.size - 1, history)
+  months = history.figures[dues.settled(history.figures.size - 1, history)..]
   match history.figures.last() {
     some(:estimated(estimate)) => basis is :estimated and units == estimate
-    some(:read(shown)) =>
-      basis is :read(over) and over == months and units == dues.share(shown, months, months - 1)
+    some(:read(shown)) => basis is :read(over)
+      and over == months.size
+      and units == dues.share_among(shown, months, months.size - 1)
+    some(:empty(none)) => basis is :empty and units == 0
+    some(:empty(some(shown))) =>
+      basis is :empty and units == dues.share_among(shown, months, months.size - 1)
     none => false
   }
 }
@@ -109,8 +141,8 @@ pub fn latest(history: History, schedule: Schedule) -> Charge {
     // The tab always holds all that has been charged.
     invariant tab.settled + tab.estimated == dues.charged(done, history, schedule)
 
-    tab.add(tab.charge(figure, schedule))
+    tab.add(figure, tab.charge(history.figures[done - tab.unread..done + 1], schedule))
   }
 
-  tab.charge(history.figures[last], schedule)
+  tab.charge(history.figures[last - tab.unread..], schedule)
 }

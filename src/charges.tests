@@ -33,3 +33,23 @@ test "each share is priced by its own month's tariff" {
   expect charge_after([:estimated(0), :estimated(0), :read(62)], "{two_bands}2083-09,150,10,9.25")
     == Charge { units: 21, basis: :read(3), earlier: 200_00, cost: 251_75, adjustment: 8_00 }
 }
+
+expect shares(61, [:empty(none), :estimated(40), :empty(none), :read(61)]) == [0, 30, 0, 31]
+expect shares(61, [:estimated(40), :estimated(40), :empty(61)]) == [30, 31, 0]
+
+test "an empty month is charged the minimum" {
+  expect charge_after([:read(30), :empty(each(none, some(Size(0))))])
+    == Charge { units: 0, basis: :empty, earlier: 180_00, cost: 100_00, adjustment: 0 }
+}
+
+test "a reading in an empty month catches up the others, once" {
+  expect charge_after([:estimated(0), :empty(60)])
+    == Charge { units: 0, basis: :empty, earlier: 100_00, cost: 100_00, adjustment: 345_00 }
+  expect charge_after([:estimated(0), :empty(60), :read(21)])
+    == Charge { units: 21, basis: :read(1), earlier: 545_00, cost: 108_00, adjustment: 0 }
+}
+
+test "if the dial moved and every month was empty, the month of the reading is charged for it" {
+  expect charge_after([:empty(none), :empty(60)])
+    == Charge { units: 60, basis: :empty, earlier: 100_00, cost: 445_00, adjustment: 0 }
+}

@@ -1,9 +1,9 @@
 // What each household has to have been charged, said without any adjustments. Only claims use this.
 // It's kept apart from the code that it checks, so that one slip can't change both.
-import ./book { History }
+import ./book { Figure, History }
 import ./tariff { Schedule }
 
-// The share of the month that's `at` months after the first.
+// The share of the month that's `at` months after the first, if all of them share.
 pub spec fn share(units: Int, months: Int, at: Int) -> Int {
   if months > 0 { (units + at) / months } else { 0 }
 }
@@ -31,9 +31,25 @@ proof fn first_shares(units: Size, months: Size, count: Size) {
   if count > 0 { first_shares(units, months, count - 1) }
 }
 
+// How many of the first `count` months aren't empty.
+pub spec fn occupied(count: Int, months: [Figure]) -> Int {
+  claim 0 <= result <= max(count, 0)
+
+  if count <= 0 { return 0 }
+  occupied(count - 1, months) + if months.get(count - 1) is some(:empty(_)) { 0 } else { 1 }
+}
+
+// The share of one of the `months` that a real reading covers. Empty ones get none, but if all are
+// empty, the month of the reading gets all the units.
+pub spec fn share_among(units: Int, months: [Figure], at: Int) -> Int {
+  sharing = occupied(months.size, months)
+  if months.get(at) is not some(:empty(_)) { return share(units, sharing, occupied(at, months)) }
+  if sharing == 0 and at == months.size - 1 { units } else { 0 }
+}
+
 // What the shares cost, each by its own month's tariff, from the month whose count is `first`.
-pub spec fn shares_cost(units: Int, first: Int, months: Int, schedule: Schedule) -> Int {
-  range_list(0, months).sum(at => schedule.cost(first + at, share(units, months, at)))
+pub spec fn shares_cost(units: Int, first: Int, months: [Figure], schedule: Schedule) -> Int {
+  range_list(0, months.size).sum(at => schedule.cost(first + at, share_among(units, months, at)))
 }
 
 // How many of the household's first `months` run up to the last real reading among them.
@@ -41,7 +57,7 @@ pub spec fn settled(months: Int, history: History) -> Int {
   claim 0 <= result <= max(months, 0)
 
   if months <= 0 { return 0 }
-  if history.figures.get(months - 1) is some(:read(_)) { return months }
+  if history.figures.get(months - 1) is some(:read(_) | :empty(some(_))) { return months }
   settled(months - 1, history)
 }
 
@@ -55,10 +71,11 @@ pub spec fn charged(months: Int, history: History, schedule: Schedule) -> Int {
   match figure {
     :estimated(units) =>
       charged(months - 1, history, schedule) + schedule.cost(opened + months, units)
-    :read(units) => {
+    :empty(none) => charged(months - 1, history, schedule) + schedule.cost(opened + months, 0)
+    :read(units) | :empty(some(units)) => {
       last_read = settled(months - 1, history)
       charged(last_read, history, schedule)
-        + shares_cost(units, opened + last_read + 1, months - last_read, schedule)
+        + shares_cost(units, opened + last_read + 1, history.figures[last_read..months], schedule)
     }
   }
 }

@@ -1010,6 +1010,65 @@ test "bills as CSV write a credit as the use's CSV does" with scenarios {
   })
 }
 
+test "an empty month's bill has no units, and charges the minimum" with scenarios {
+  with_sample(() => {
+    rounds = [all_read, "ward 1\n7 empty\n2 locked\n5 empty\n5 3060"]
+    tariffs = "{two_bands}2083-08,120.00,20,9.00\n"
+    stdout = """
+      Bills for 2083-08, in rupees
+
+      ward  house  units  previous  charge  adjusted    paid      due  basis      name
+         1      7      0    260.00  120.00      0.00  500.00  -120.00  empty      सीता राई
+         1      2     30    180.00  210.00      0.00    0.00   390.00  estimated  Pemba
+         1      5      0    445.00  120.00      0.00    0.00   565.00  empty      Hari
+
+      Owed 955.00, in credit 120.00, paid this month 500.00
+
+      """
+    expect run_bills(three_houses, rounds, tariffs, "{receipts_heading}1,2083-08,1,7,500.00\n")
+      == CommandResult { stdout }
+  })
+}
+
+test "a catch-up gives empty months no share" with scenarios {
+  with_sample(() => {
+    rounds = [
+      all_read,
+      "ward 1\n7 empty\n2 locked\n5 empty",
+      "ward 1\n7 locked\n2 locked\n5 empty",
+      "ward 1\n7 empty\n2 locked\n5 empty",
+      "ward 1\n7 1101\n2 2091\n5 3121",
+    ]
+    stdout = """
+      Bills for 2083-11, in rupees
+
+      ward  house  units  previous  charge  adjusted  paid      due  basis               name
+         1      7     31    720.00  188.00    -80.00  0.00   828.00  read over 4 months  सीता राई
+         1      2     16    720.00  100.00   -240.00  0.00   580.00  read over 4 months  Pemba
+         1      5     61    745.00  455.50      0.00  0.00  1200.50  read over 4 months  Hari
+
+      Owed 2608.50, in credit 0.00, paid this month 0.00
+
+      """
+    expect run_bills(three_houses, rounds) == CommandResult { stdout }
+  })
+}
+
+test "an empty month counts toward a rollover and later estimates, in bills as CSV" with scenarios {
+  with_sample(() => {
+    rows = ["1,7,सीता राई,4,100,2083-06,9900", "1,2,Pemba,4,100,2083-06,2000"]
+    rounds = [
+      "ward 1\n7 9940\n2 2030",
+      "ward 1\n7 empty\n2 2060",
+      "ward 1\n7 0090\n2 2090",
+      "ward 1\n7 locked\n२ खाली",
+    ]
+    stdout = "{bills_heading}1,7,75,1750.00,602.50,0.00,0.00,2352.50,estimated,सीता राई\r\n"
+      + "1,2,0,540.00,100.00,0.00,0.00,640.00,empty,Pemba\r\n"
+    expect run_bills(rows, rounds, print: "bills-csv") == CommandResult { stdout }
+  })
+}
+
 fn refused(message: Str) -> CommandResult {
   CommandResult { exit_code: 2, stderr: "meterbook: {message}\n" }
 }

@@ -62,6 +62,7 @@ pub fn use_csv(page: Page) -> Text { as_csv(use_rows(page)) }
 fn bill_basis(bill: Bill) -> Text {
   match bill.basis {
     :estimated => "estimated"
+    :empty => "empty"
     :read(1) => "read"
     :read(months) => "read over {months} months"
   }
