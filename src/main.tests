@@ -479,6 +479,7 @@ fn TrueHouse.live(edit self, month: HouseMonth) -> (Text, Bool) {
 fn in_devanagari(line: Str) -> Text {
   var typed = line.replace("locked", "ताला").replace("replaced", "फेरियो").replace("ward", "वडा")
   typed = typed.replace("confirmed", "पक्का").replace("digits", "अंक").replace("max", "सीमा")
+  typed = typed.replace("empty", "खाली")
   for value, digit in "०१२३४५६७८९".char_list() { typed = typed.replace("{value}", "{digit}") }
   typed
 }
@@ -531,9 +532,9 @@ test "at each true reading, the bills so far add up to what was really used" (
   })
 }
 
-// In this busier village, households go over their maximums, change them and open late, and the
-// reader types several lines about one house, and reuses old ones. It too calls nothing of the
-// program's. Eight months' use or maximum is well under half of the shortest dial.
+// In this busier village, households go over their maximums, change them, open late and go away,
+// and the reader types several lines about one house, and reuses old ones. It too calls nothing of
+// the program's. Eight months' use or maximum is well under half of the shortest dial.
 type HeavyUse = Int where 0 <= it <= 250
 type Limit = Int where 0 <= it <= 200
 type DialLength = Int where 4 <= it <= 6
@@ -556,6 +557,7 @@ data BusyMonth {
   typing: Typing,
   new_maximum: Limit?,
   new_meter: Fitting?,
+  is_empty: Bool,
   reuses_line: Bool,
   is_reversed: Bool,
   is_devanagari: Bool,
@@ -633,23 +635,30 @@ fn BusyHouse.live(edit self, month: BusyMonth) -> List<Text> {
     lines.push("max {maximum}")
   }
 
+  if month.is_empty { lines.push("empty") }
   if month.is_reversed { lines.reversed() } else { lines }
 }
 
 // Bills the month, and returns its row as far as the maximum, and whether the reading is real.
-fn BusyHouse.bill(edit self, typing: Typing) -> (Text, Bool) {
+fn BusyHouse.bill(edit self, month: BusyMonth) -> (Text, Bool) {
   @declared += @maximum
   fits = @unsettled <= @declared
-  is_real = match typing {
+  is_real = match month.typing {
     :once | :twice_after_locked => fits
     :confirmed | :slip_then_confirmed => fits or not @has_wrapped
     :third_line_disagrees | :slip | :locked | :missed => false
   }
 
-  use = if is_real { @used - @billed } else { min(@average, @maximum) }
+  (estimate, basis): (Int, Str) = if month.is_empty {
+    (0, "empty")
+  } else {
+    (min(@average, @maximum), "estimated")
+  }
+
+  use = if is_real { @used - @billed } else { estimate }
   @billed += use
   if not is_real {
-    return ("{@ward} {@number} {use} {@billed} {@maximum} estimated", false)
+    return ("{@ward} {@number} {use} {@billed} {@maximum} {basis}", false)
   }
 
   average = @unsettled / @months
@@ -693,7 +702,7 @@ test "a busy village gets the figures and the visits that its true use calls for
         typed = house.live(month).map(line => "{house.number} {line}\n").join("")
         section = "ward {house.ward}\n{typed}"
         text = if month.is_devanagari { in_devanagari(section) + text } else { section + text }
-        (row, is_real) = house.bill(month.typing)
+        (row, is_real) = house.bill(month)
         figures.push(row)
         if not is_real { to_visit.push("Ward {house.ward} House {house.number}") }
       }
@@ -718,6 +727,7 @@ type TypedLine =
   | reading(house: Small)
   | locked(house: Small)
   | garbled(house: Small)
+  | empty(house: Small)
   | maximum(house: Small, units: Small)
   | fillers(house: Small)
   | note
@@ -736,6 +746,7 @@ fn TypedLine.typed(self) -> Text {
     :reading(house) => "{house} 5000"
     :locked(house) => "{house} locked"
     :garbled(house) => "{house} 5o0"
+    :empty(house) => "{house} empty"
     :maximum(house, units) => "{house} max {units}"
     :fillers(house) => "house #{house} 5000"
     :note => "# tea"
@@ -765,8 +776,9 @@ test "each line is quoted under its own house, sets its maximum, or is named as 
         }
         :bad_heading(_, _) => ward = 0
         :fillers(_) => {}
-        :reading(house) | :locked(house) | :garbled(house) => if open.find((ward, house))
-            is some(index) {
+        :reading(house) | :locked(house) | :garbled(house) | :empty(house) => if open.find(
+          (ward, house)
+        ) is some(index) {
           quoted[index].add("|Line {at + 2}: {typed}")
           continue
         }
@@ -1153,8 +1165,8 @@ type FewBands = List<(TrueUse, Paisa)> where 1 <= it.size <= 4
 data TrueTariff { minimum: Paisa, bands: FewBands }
 data TruePayment { month: MonthNumber, house: Small, paisa: Paisa, is_typed_twice: Bool }
 
-// What each of three houses used, and whether its meter was read.
-data BilledMonth { houses: [(TrueUse, Bool); 3], new_tariff: TrueTariff? }
+// What each of three houses used, and whether its meter was read. The third is never marked empty.
+data BilledMonth { houses: [(TrueUse, Bool); 3], are_empty: [Bool; 2], new_tariff: TrueTariff? }
 
 type BilledMonths = List<BilledMonth> where 1 <= it.size <= 8
 
@@ -1168,11 +1180,11 @@ fn TrueTariff.rows(self, month: Int) -> Text {
     .join("")
 }
 
-fn TrueTariff.cost(self, units: TrueUse) -> Int {
+fn TrueTariff.cost(self, units: Int) -> Int {
   rates = Map.of_pairs(@bands)
   var cost: Int = @minimum, rate = 0
   for used in 0..units {
-    rate = rates.get(used) else rate
+    if TrueUse.of(used) is some(above) { rate = rates.get(above) else rate }
     cost += rate
   }
 
@@ -1185,6 +1197,7 @@ data BilledHouse {
   dial: Int = 0,
   last_reading: Int = 0,
   unread: Int = 0,
+  occupied: List<Int> = [],  // the unread months that weren't empty, latest first
   average: Int = 0,
 }
 
@@ -1195,19 +1208,32 @@ fn BilledHouse.cost(self, months: Int) -> Int {
 }
 
 // Lives through a month, and returns its bill's basis.
-fn BilledHouse.live(edit self, used: Int, is_read: Bool, in_force: TrueTariff) -> Text {
+fn BilledHouse.live(
+  edit self,
+  used: Int,
+  is_read: Bool,
+  is_empty: Bool,
+  in_force: TrueTariff,
+) -> Text {
   @dial += used
   @unread += 1
   @tariffs.push(in_force)
-  @units.push(@average)
-  if not is_read { return "estimated" }
+  latest = @units.size
+  @units.push(if is_empty { 0 } else { @average })
+  if not is_empty { @occupied.insert(0, latest) }
+  if not is_read {
+    return if is_empty { "empty" } else { "estimated" }
+  }
+
   months = replace(edit @unread, 0)
   shown = @dial - @last_reading
   @last_reading = @dial
   @average = shown / months
-  latest = @units.size - 1
   for back in 0..months { @units[latest - back] = 0 }
-  for unit in 0..shown { @units[latest - unit % months] += 1 }
+  if @occupied.is_empty() { @occupied.push(latest) }
+  for unit in 0..shown { @units[@occupied[unit % @occupied.size]] += 1 }
+  @occupied.clear()
+  if is_empty { return "empty" }
   if months == 1 { "read" } else { "read over {months} months" }
 }
 
@@ -1246,7 +1272,9 @@ test "each month's bills are what the true use, tariffs and payments call for" (
         edit house = houses[index]
         (used, is_read) = month.houses[index]
         before = house.cost(at - opened)
-        basis = house.live(used, is_read, in_force[at])
+        is_empty = month.are_empty.get(index) == true
+        basis = house.live(used, is_read, is_empty, in_force[at])
+        if is_empty { text.add("{number} empty\n") }
         if is_read { text.add("{number} {(9950 + house.dial) % 10_000}\n") }
         own = paid.filter(payment => payment.house == number)
         paid_before = own.filter(payment => payment.month < at + 2).sum(payment => payment.paisa)

@@ -68,4 +68,15 @@ right=$(awk '$NF == "घर" && $3 == $2 && $8 == ($2 > 20 ? ($2 - 20) * 8.25 * 
 [ "$right" -eq 2000 ] || { echo "only $right of 2000 bills are right"; exit 1; }
 expect_text out 'Owed 322542000.00, in credit 0.00, paid this month 200000.00'
 
+# The same again, with every house marked empty in every round. No unit that the dials show is lost.
+for file in round-*; do
+  awk '{ print } $1 ~ /^[0-9]+$/ { print $1, "खाली" }' "$file" > "empty-$file"
+done
+expect_exit 0 large.csv empty-round-* --print csv
+right=$(awk -F, '$5 == $2 * 240 && $7 == "empty"' out | wc -l)
+[ "$right" -eq 2000 ] || { echo "only $right of 2000 empty houses are right"; exit 1; }
+expect_exit 0 large.csv empty-round-* --tariff tariff.csv --payments payments.csv --print bills
+right=$(awk '$9 == "empty" && $3 == ($2 % 5 == 1 ? 2 * $2 : $2)' out | wc -l)
+[ "$right" -eq 2000 ] || { echo "only $right of 2000 empty houses' bills are right"; exit 1; }
+
 expect_exit 0 homes.csv पुस.txt --tariff lost.csv --payments broken.txt
