@@ -131,6 +131,11 @@ pub fn latest(history: History, schedule: Schedule) -> Charge {
   claim result.earlier == dues.charged(months - 1, history, schedule)
   claim result.earlier + result.cost + result.adjustment == dues.charged(months, history, schedule)
 
+  // An empty month is never charged on an estimate, but on no units or on what the dials show.
+  claim if history.figures[months - 1] is :empty(shown) {
+    result.units == 0 or shown == result.units
+  }
+
   var tab = Tab { last_read: history.household.opened }
   last = history.figures.size - 1
   for done, figure in history.figures[..last] {

@@ -47,6 +47,56 @@ pub spec fn share_among(units: Int, months: [Figure], at: Int) -> Int {
   if sharing == 0 and at == months.size - 1 { units } else { 0 }
 }
 
+// Whichever months are empty, no unit is lost or charged twice, and the others share evenly.
+pub proof fn empty_months_lose_no_units(units: Size, months: [Figure]) {
+  require 0 < months.size <= 1 << 56
+
+  claim range_list(0, months.size).sum(at => share_among(units, months, at)) == units
+  claim every earlier in 0..months.size {
+    every later in earlier..months.size {
+      if months[earlier] is not :empty(_) and months[later] is not :empty(_) {
+        0 <= share_among(units, months, later) - share_among(units, months, earlier) <= 1
+      }
+    }
+  }
+
+  // An empty month has a share only if it has the reading, and no other month could take it.
+  claim every at, figure in months {
+    if figure is :empty(_) and share_among(units, months, at) != 0 {
+      at == months.size - 1 and every other in months { other is :empty(_) }
+    }
+  }
+
+  sharing = occupied(months.size, months)
+  if sharing > 0 { shares_are_even(units, sharing) }
+  occupied_grows(months.size, months)
+  first_shares_among(units, months, months.size)
+}
+
+proof fn occupied_grows(count: Size, months: [Figure]) {
+  require count <= months.size
+
+  claim every earlier in 0..count {
+    every later in earlier + 1..=count {
+      if months[earlier] is not :empty(_) { occupied(earlier, months) < occupied(later, months) }
+    }
+  }
+
+  if count > 0 { occupied_grows(count - 1, months) }
+}
+
+proof fn first_shares_among(units: Size, months: [Figure], count: Size) {
+  require count <= months.size
+
+  spec sharing = occupied(months.size, months)
+
+  claim range_list(0, count).sum(at => share_among(units, months, at))
+    == range_list(0, occupied(count, months)).sum(at => share(units, sharing, at))
+      + if sharing == 0 and 0 < count and count == months.size { units } else { 0 }
+
+  if count > 0 { first_shares_among(units, months, count - 1) }
+}
+
 // What the shares cost, each by its own month's tariff, from the month whose count is `first`.
 pub spec fn shares_cost(units: Int, first: Int, months: [Figure], schedule: Schedule) -> Int {
   range_list(0, months.size).sum(at => schedule.cost(first + at, share_among(units, months, at)))
