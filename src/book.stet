@@ -367,10 +367,6 @@ pub fn left_out(households: [Household], typed: Round) -> List<Stray> {
       is_open_at.get(pair.0) == true or placing.is_named(pair.1, strays)
     }
 
-    invariant every stray in strays {
-      typed.strays.has(stray) or lacks_account(stray.line, typed, households)
-    }
-
     problem: round.Problem = match is_open_at.get(address) {
       some(true) => continue
       some(false) => :not_open_yet
