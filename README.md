@@ -73,6 +73,7 @@ Otherwise give every ward its heading, with nothing under it if the ward wasn't 
 | `7 replaced 3140 0 18 digits 5` | `७ फेरियो ३१४० ० १८ अंक ५` | The same, if the new dial has another length |
 | `7 0300 confirmed` | `७ ०३०० पक्का` | Looked at twice. It may be over the maximum, unless it's a rollover |
 | `7 max 150` | `७ सीमा १५०` | A new maximum, from this round on |
+| `7 empty` | `७ खाली` | Nobody lives there, in this round alone. It may have a reading too, on another line |
 | `7 0012 # dog` | `७ ००१२ # कुकुर` | A note |
 
 **Put remarks after `#`.** Without it, `7 4530 at 10:30` passes for a report of a new meter, and holds
@@ -82,6 +83,12 @@ Once a replacement has been believed, type plain readings of the new meter. A li
 end and new start as the house's latest believed replacement is a repeat. It counts as a plain reading
 of its third number, keeping any `confirmed` and ignoring any `digits`. If an old meter's dial is dead,
 give its last real reading as its end.
+
+**`7 empty` has to be a line of its own, in each round while the family is away.** `7 locked, house empty`
+only says that the door was locked, and `7 1020 empty` is garbled. Nothing is estimated for an empty
+month, so its `use` is 0, and its `basis` is `empty`. It still counts as a month, in the sum of maximums
+and in the average behind later estimates. The house is on the list to visit again unless it has a real
+reading. Such a reading makes up the difference from the dials as usual, so then `use` may not be 0.
 
 ## Bills
 
@@ -112,6 +119,10 @@ An estimated month is charged on its estimate. The next real reading shares the 
 among the months since the last one, and leftover units go one each to the latest months. Each share
 is priced by its own month's tariff, and `adjusted` is the earlier months' new cost less what they were
 charged. Above, Pemba was charged 260 for an estimate of 40, and that month's share of 15 costs 100.
+
+An empty month has 0 `units` and is charged the minimum. It gets no share, so 61 units over an empty, a
+locked, an empty and a read month become 0, 30, 0 and 31. But if the dial has moved and every month since
+the last real reading was empty, the month of the new reading is charged for those units.
 
 **Nothing is saved, so correcting an old round, tariff or payment reworks `previous`.** Keep every old
 tariff and payment in its file. To change prices, add rows with a new `from`.
@@ -158,7 +169,7 @@ these are laid out as text. Proved, for any number of households, lines and mont
   latest round for this, and printing the warning, are only tested.
 - **Several lines about one house.** Neither their order matters, nor how often one is repeated. A
   number is used if every other line repeats it or gives way to it, and not otherwise. A report of a
-  replacement never gives way to a plain reading.
+  replacement never gives way to a plain reading. `max` and `empty` lines play no part in this.
 - **Months.** Each household whose opening month has passed gets one figure, in the register's order.
   It's what that house's lines come to, month by month since it opened, whatever order the rounds are
   given in. The sequence of rounds is refused exactly when a month is missing or repeated.
@@ -183,7 +194,11 @@ these are laid out as text. Proved, for any number of households, lines and mont
   been charged by then. Bills are refused for want of a tariff exactly when a month to bill has none.
 - **Catching up.** Once a meter is really read, the charges and adjustments since the last real
   reading total exactly what the shares cost, whatever was estimated between. The shares add up to
-  what the dials show, and a later month's is the same as an earlier one's or one more.
+  what the dials show. Among the months that aren't empty, a later one's is the same as an earlier
+  one's or one more.
+- **Empty houses.** A month is empty just if its own round marks the house so. Without a real reading,
+  its use and its bill's units are then 0. It gets no share, unless it has the reading and every month
+  that the reading covers is empty.
 - **What's due.** Each open household's bill goes by the same readings and estimates as its use. Its
   `due` is all that it's been charged less all that it's paid up to this month, to the paisa, and its
   other figures are as described above.
@@ -197,10 +212,10 @@ Only tested: reading the three CSV files and their amounts, splitting a round in
 numbers and words, deciding what those say, the hints, which month is named as having no tariff, which
 bills are too large, their closing totals, how main joins the parts, the exit code, and all the text
 that's printed. Three tests compare the whole command with simulated villages whose true use is known,
-one of them with tariffs and payments. Another types generated rounds, and finds each line again in the
-output. Others lose headings in various ways, and compare repeats with plain readings. A script runs
-twenty years of 2,000 households, and bills them with 480,000 payments, each in under a second. The
-program can only read the files it's given.
+two of them with empty houses and one with tariffs and payments. Another types generated rounds, and finds
+each line again in the output. Others lose headings in various ways, and compare repeats with plain
+readings. A script runs twenty years of 2,000 households, and bills them with 480,000 payments, each in
+under a second, and again with every house marked empty. The program can only read the files it's given.
 
 Some slips can't be told from what was meant:
 
