@@ -157,73 +157,79 @@ and a receipt whose rows disagree.
 
 ## What's proved, and what's only tested
 
-The proofs start from the register's households, the tariffs and payments as they were read, and what
-each typed line was understood to say. They end at the figures, the bills and the two lists, before
-these are laid out as text. Proved, for any number of households, lines and months:
+The proofs start from what the program understood the files to say: the households, the tariffs, the
+receipts and the meaning of each typed line. They end at the figures, the bills, the list to visit again
+and the lines left out. **Understanding the files and printing the answers are only tested,** and the
+proofs don't rule out a crash. Proved, for any number of households, lines and months:
 
-- **Lines.** Each line is blank or a heading, or reaches an open household in the ward whose heading
-  it's under, or is among the lines left out. A house gets all of its own lines and no others, and no
-  address is in the register twice.
-- **Headings.** The wards to warn of are just those with a household to bill and no heading in the
-  round, once each. There are none if it has only its month, notes and blank lines. Picking the
-  latest round for this, and printing the warning, are only tested.
-- **Several lines about one house.** Neither their order matters, nor how often one is repeated. A
-  number is used if every other line repeats it or gives way to it, and not otherwise. A report of a
-  replacement never gives way to a plain reading. `max` and `empty` lines play no part in this.
-- **Months.** Each household whose opening month has passed gets one figure, in the register's order.
-  It's what that house's lines come to, month by month since it opened, whatever order the rounds are
-  given in. The sequence of rounds is refused exactly when a month is missing or repeated.
-- **Use.** A real reading and the estimates since the last one total exactly what the dials show,
-  across rollovers and replacements.
-- **Rollovers.** One is accepted only if its use fits the sum of each month's own maximum
-  since the last real reading. Confirming it makes no difference to that. A reading that fits the
-  dial and that sum is accepted, unless it's an unconfirmed rollover of more than half the dial,
-  or a replacement is unsettled.
-- **Doubts.** A doubted number doesn't affect that month's use, or the reading that later ones start
-  from.
-- **New meters.** After a report of a replacement reaches its house and isn't believed, no plain
-  reading counts until one is believed.
-- **Repeats.** A line that repeats the latest believed replacement, however old, counts as its plain
-  reading, both against the house's other lines and in that month's figures and later ones. So it
-  isn't a report of a replacement, in the rules above.
-- **Visits.** The list has each household without a real reading once, in the register's order, and
-  no other.
-- **Numbers.** A run of digits has its decimal value, whichever script each digit is in, up to 2^56.
-- **Prices.** A month costs the minimum of the latest tariff that has begun, plus each unit at its
-  band's rate. Adding a tariff changes neither what an earlier month costs, nor what a household had
-  been charged by then. Bills are refused for want of a tariff exactly when a month to bill has none.
+- **Lines.** Apart from blank lines and headings, each line either reaches its household, in the ward
+  whose heading it's under, or is among the lines left out. No household gets another's line, and no
+  house is in the register twice.
+- **Headings.** A ward is picked for a warning exactly when it has a household to bill and no heading in
+  the round, unless the round has only its month, notes and blank lines. That the latest round is the
+  one checked is only tested.
+- **Several lines about one house.** `locked` gives way to any other line, and an unconfirmed line gives
+  way to a confirmed number. But a report of a new meter never gives way to a plain reading. If the lines
+  that remain disagree, no number is used. Neither their order matters, nor typing one twice. `max` and
+  `empty` lines don't compete with the others, and of two different maximums the first holds.
+- **Months.** After its opening month, each household gets one figure a month, worked out from its own
+  lines and listed in walking order. The rounds may be given in any order. They're refused if a month is
+  missing or repeated.
+- **Use.** The use in the month of a real reading, plus the estimates since the last one, is exactly
+  what the dials show, across rollovers and replacements.
+- **Rollovers.** A rollover is accepted only if its use fits the sum of each month's own maximum since
+  the last real reading, even if it's confirmed.
+- **Good readings.** If a house's lines agree on a reading that fits the dial and that sum, it's
+  accepted. The exceptions are an unconfirmed rollover of more than half the dial, and the rule on new
+  meters below.
+- **Doubts.** If a house's number is doubted, its use is as if the door were locked, and later readings
+  start from the last real one. The same number may be believed in a later month, as the sum of
+  maximums grows.
+- **New meters.** If a report of a new meter reaches its house and isn't believed, no plain reading
+  counts until a replacement is believed.
+- **Repeats.** A well-formed replacement with the same old end and new start as the house's latest
+  believed one counts in every way as a plain reading of its third number, however many months later.
+- **Visits.** The list has each household without a real reading once, in walking order, and no other.
+  The reason that it gives, the lines that it quotes and its hints are only tested.
+- **Numbers.** A whole number has the same value whichever script each digit is in. Finding the numbers
+  in a line, and reading an amount of rupees, are only tested.
+- **Prices.** A month costs the minimum of the tariff in force, plus each unit at its band's rate.
+  Adding a tariff changes neither what an earlier month costs, nor what a household had been charged by
+  then. Bills are refused for want of a tariff exactly when a month to bill has none.
 - **Catching up.** Once a meter is really read, the charges and adjustments since the last real
-  reading total exactly what the shares cost, whatever was estimated between. The shares add up to
-  what the dials show. Among the months that aren't empty, a later one's is the same as an earlier
-  one's or one more.
-- **Empty houses.** A month is empty just if its own round marks the house so. Without a real reading,
-  its use and its bill's units are then 0. It gets no share, unless it has the reading and every month
-  that the reading covers is empty.
-- **What's due.** Each open household's bill goes by the same readings and estimates as its use. Its
-  `due` is all that it's been charged less all that it's paid up to this month, to the paisa, and its
-  other figures are as described above.
-- **Receipts.** Each receipt that's been taken in counts once. Adding it again changes nothing, and is
-  refused exactly when it disagrees. That each row of the file is taken in is only tested.
+  reading total exactly what the months' shares cost, whatever was estimated between. The shares add up
+  to what the dials show. Leaving out empty months, they differ by at most one unit, and the larger ones
+  come last.
+- **Empty houses.** A month is empty exactly when its own round marks the house so. With no real reading
+  in that month, its use and its bill's units are 0. It gets no share of a catch-up, with one exception:
+  if every month since the last real reading was empty, the month of the new reading gets all the units.
+- **What's due.** A household's bill goes by the same readings and estimates as its use. Its `due` is
+  all that it's been charged less all that it's paid up to this month, to the paisa, and its other
+  figures are as described above.
+- **Receipts.** Each receipt that was read counts once, however many rows give it. That every receipt
+  is read, and that the file is refused if a receipt's rows disagree, are only tested.
 
 src/placing.stet says where each line has to go, src/ledger.stet what each account has to hold, and
 src/dues.stet what each household has to have been charged.
 
-Only tested: reading the three CSV files and their amounts, splitting a round into lines and a line into
-numbers and words, deciding what those say, the hints, which month is named as having no tariff, which
-bills are too large, their closing totals, how main joins the parts, the exit code, and all the text
-that's printed. Three tests compare the whole command with simulated villages whose true use is known,
-two of them with empty houses and one with tariffs and payments. Another types generated rounds, and finds
-each line again in the output. Others lose headings in various ways, and compare repeats with plain
-readings. A script runs twenty years of 2,000 households, and bills them with 480,000 payments, each in
-under a second, and again with every house marked empty. The program can only read the files it's given.
+Also only tested: which month is named as having no tariff, which bills are too large, their closing
+totals, reading the command line, how main joins the parts, and the exit code.
+
+Three tests compare the whole command with simulated villages whose true use is known, two of them with
+empty houses and one with tariffs and payments. Another types generated rounds, and finds each line
+again in the output. Others lose headings in various ways, and compare repeats with plain readings. A
+script runs twenty years of 2,000 households, bills them with 480,000 payments, and does both again with
+every house marked empty. It checks the figures but not the time, which by hand is under a second a run.
+The program can only read the files it's given.
 
 Some slips can't be told from what was meant:
 
 - A slip that still fits the maximum looks like a true reading. If it was too high, true readings are
   doubted and the house is estimated until the dial passes it. Correct the slip, and don't confirm
   those readings, which could bill nearly a whole turn of the dial.
-- A new meter looks like a rollover if the old dial was near its end, and the replacement wasn't
-  reported, or its line was left out or not recognized. So mend lines that are left out.
+- A new meter can pass for a rollover if the replacement wasn't reported, or its line was left out or
+  not recognized. That happens at once if the old dial was near its end, and otherwise may happen months
+  later, as the sum of maximums grows. So mend lines that are left out, and follow up doubted numbers.
 - A real second replacement with the same old end and new start as the one before passes for a repeat.
   An older replacement than the latest, if it's typed again, is taken for a new one.
 - A dial that goes all the way around between two real readings loses that turn.
