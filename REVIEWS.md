@@ -63,3 +63,73 @@ separates months.
 - **`७ खाली छ` and `7 khali` don't mark a house empty,** so it's charged on an estimate, though `tala` and
   `pakka` are understood. The house is on the list.
 - **A payment with a mistyped year, such as `2803-07`, doesn't count,** and nothing names it.
+
+## 2027-01-07, a second review, at 6307105
+
+The code is the same as above, so those three bugs are still open.
+
+**Tried,** on the built program:
+- 500 random villages with no empty house, against the program from before that ticket (fc82f0a). Use,
+  visits, bills and both CSV outputs were identical (rule 14).
+- The same villages with empty months, run month by month. Each `previous` was the last bill's `due`,
+  and each `total` was the sum of the `use`s so far.
+- Doing what their lists advise. Each guess was believed, and each number that it said to confirm. So
+  were both ends of each range, though a rollover of over half the dial needs `confirmed`.
+- By hand: lines that say "no", punctuation that touches a keyword, Nepali remarks, one replacement
+  after another, every month's name, names with formulas or control characters, quotes and line
+  endings in CSV, wrong arguments, and the slips that README.md lists.
+
+Unless it says otherwise, house 7 has a 4-digit dial at 1000 and a maximum of 100, the tariff is the
+sample's, and `;` separates months.
+
+### Bugs, worst first
+1. **"No confirmed" confirms a number.** Type `7 1040`; `7 1900 no confirmed`, or `7 1900 confirmed: no`.
+   - Right: an estimate of 40, with 520.00 due and the house on the list, as for `7 1900 not confirmed`
+     or a plain `7 1900`. The reader said that it wasn't checked, and a doubtful number is never billed
+     (rule 3).
+   - Seen: 860 units, 9105.00 due, exit code 0 and no visit. `7 empty: no` likewise marks the house empty.
+2. **If a replacement isn't believed, the next one compares the new meter with the old.** From 0030, type
+   `7 replaced 0060 0 110`, which is doubted as over the maximum. The next month that meter fails too:
+   `7 replaced 0150 0 10`.
+   - Right: 30 + 150 + 10 = 190 units in all, as when the first line is confirmed, or else an estimate
+     and a visit (rules 1 and 4). README.md doesn't have this among the slips that can't be told.
+   - Seen: 130 units, as if the first meter had run from 0030 to 0150, with exit code 0 and no visit. It
+     can overcharge too: from 9950, `7 replaced 9960 0 20.5`; `7 replaced 0050 0 10` bills a rollover of
+     110, where the dials show 70.
+3. **An everyday Nepali remark on a locked line throws out the rest of the ward.** In sample/2083-08.txt,
+   change `२ ढोका बन्द` to `२ ढोका बन्द, २ वटा कुकुर` ("2 dogs"), and run the first two rounds.
+   `७ ताला, बा २ दिनमा आउने` ("father comes in 2 days") does the same.
+   - Right: houses 5 and 9 are read, with exit code 0, as after `7 locked, 2 dogs`. README.md says "Other
+     words may follow", and NOTES.md makes an exception only for a heading straight after `locked`.
+   - Seen: both are estimated, with exit code 1. Their lines are said to need a ward heading, which they
+     have, and the line with the remark isn't named.
+
+### For the owner to decide
+Each exits with 0.
+
+- **Punctuation can hide a keyword.** At 9950, `7 meter replaced!`; `7 0040` bills a rollover of 90, where
+  `7 meter replaced.` holds the reading back. So do `७ मिटर फेरियो|`, with a bar for `।`, and `replaced…`.
+  `7 empty!` and `७ खाली|` are charged on an estimate.
+- **"Changed" reports a new meter, whatever was changed.** `7 locked, owner changed` and `७ ताला फेरियो`
+  ("the lock was changed") stop all later readings, even confirmed ones, until that round is corrected.
+- **A dial that doesn't move is never questioned.** A stuck meter's `7 1090` is believed for a year, with no
+  visit. So is a line left in from last month: `7 1090`; `7 1090`; `7 1270 confirmed` costs 2565.00, against
+  2280.00 if the middle month was locked.
+- **A new maximum has no check, and can be lost.** After a slip of `7 max 1500` beside `7 1040`, the next
+  month's `7 1900` is charged 8845.00. `7 locked, max 150` beside `7 1040`, or `7 max 150 units` beside
+  `7 1040 confirmed`, leaves the maximum at 100, and nothing names the line.
+- **A tariff row for one band makes the others free.** Add just `2083-09,100,50,12` to the sample's, to raise
+  the top rate, and 50 units cost 100.00, not 340.00. A row dated `2803-09` is never used or named.
+- **A payments file that's edited by hand can lose money.** With a last column for notes, a ditto mark `"` in
+  two rows running loses the second receipt, and `1,2083-07,1,7,1,500` with no note pays 1 rupee.
+- **A confirmed line at the end of the file bills another ward's house,** as README.md warns, though the list
+  says only to add "confirmed". Ward 2's house 7, at 1200 and read at 1230, is charged 865.00 for ward 1's
+  `7 1300 confirmed`.
+- **A lost heading stops being reported after one month,** though its bills stay wrong. Ward 1's locked house 7
+  takes ward 2's `7 1075`, and a month later owes 1205.00, not 200.00, with nothing on standard error.
+- **An older replacement that's typed again is billed.** From 0040, `7 replaced 60 0 18`; `7 replaced 40 0 10`;
+  `7 replaced 60 0 30` bills 80 units in the third month, not 20.
+- **A small dial can lose a turn.** With 3 digits at 000 and a maximum of 400, two locked months and `7 050`
+  bill 50 units with no visit, though 1050 fits too.
+- **A hint can name the wrong slip.** `7 10040` is "1040, typed with two digits swapped", and `7 0018` is
+  "1018, typed with a digit left out".
