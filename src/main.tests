@@ -1125,6 +1125,24 @@ test "the other outputs read neither the tariff nor the payments" with scenarios
   })
 }
 
+test "an option that's given twice is refused, whatever is to be printed" with scenarios {
+  print = "--print {each("both", "use", "visits", "csv", "bills", "bills-csv")}"
+  (options, repeated): (Text, Str) = each(
+    ("{print} --tariff tariff.csv --payments a.csv --payments b.csv", "--payments"),
+    ("--payments=a.csv {print} --tariff tariff.csv --payments a.csv", "--payments"),
+    ("--tariff new.csv {print} --tariff tariff.csv", "--tariff"),
+    ("--print use --tariff tariff.csv {print}", "--print"),
+  )
+  with_sample(() => {
+    write_file("a.csv", "{receipts_heading}1,2083-07,3,7,100\n")
+    write_file("b.csv", "{receipts_heading}2,2083-07,3,7,60\n")
+    write_file("new.csv", "from,minimum,above,rate\n2083-07,200,20,9\n")
+    outcome = run_command("{earlier} {options}")
+    expect outcome.exit_code == 2 and outcome.stdout == ""
+    expect outcome.stderr.contains("{repeated} was given twice")
+  })
+}
+
 // Runs bills for mills that each use 999,999,999 units a month, at the dearest tariff there can be.
 fn run_mills(mills: Size, months: Size, print: Str) -> CommandResult {
   var homes = "ward,house,name,digits,max,opened,reading\n", first = "month 2083-1\nward 1\n"
