@@ -45,7 +45,7 @@ shows just this month's.
 The exit code is 0 if all is well, even with meters to visit again. It's 1 if lines of the latest round
 were left out, or if it has no heading for a ward with someone to bill. Standard error names those lines
 and wards. Mend a lost heading before billing, since its readings may have gone to another ward. The
-code is 2 if the input can't be used, and 3 if output was lost.
+code is 2 if the input can't be used or an option is given more than once, and 3 if output was lost.
 
 ## The register
 

@@ -137,7 +137,7 @@ fn run(options: Options) -> u8 {
 }
 
 fn main() -> u8 {
-  options = cli.read<Options>("meterbook") catch e { return cli.report(e) }
+  options = cli.read<Options>("meterbook", reject_repeats: true) catch e { return cli.report(e) }
   run(options) catch e {
     warn("{e}")
     2
