@@ -401,6 +401,44 @@ test "a line that marks an unknown house empty is named" with scenarios {
   })
 }
 
+test "a line that says no neither confirms a number nor marks a house empty" with scenarios {
+  with_sample(() => {
+    rows = ["7,Sita", "2,Pemba", "5,Hari", "9,Maya"].map(house => "1,{house},4,100,2083-06,1000")
+    rounds = [
+      "ward 1\n7 1040\n2 1040\n5 1040\n9 no. house 1040",
+      "ward 1\n7 1900 confirmed: no\n२ १९०० no पक्का\n5 empty: no\n"
+        + "house no. 9 1900 confirmed # no dog",
+    ]
+    stdout = """
+      Use in 2083-08
+
+      ward  house  reading  use  total  max  basis      name
+         1      7            40     80  100  estimated  Sita
+         1      2            40     80  100  estimated  Pemba
+         1      5            40     80  100  estimated  Hari
+         1      9     1900  860    900  100  confirmed  Maya
+
+      Visit again for 2083-08, in walking order
+
+      Ward 1
+        House 7, Sita
+          The line can't be made out.
+          Line 3: 7 1900 confirmed: no
+          Last read 1 month ago, at 1040. Expect 1040 to 1140.
+        House 2, Pemba
+          The line can't be made out.
+          Line 4: २ १९०० no पक्का
+          Last read 1 month ago, at 1040. Expect 1040 to 1140.
+        House 5, Hari
+          The line can't be made out.
+          Line 5: 5 empty: no
+          Last read 1 month ago, at 1040. Expect 1040 to 1140.
+
+      """
+    expect run_village(rows, rounds, "both") == CommandResult { stdout }
+  })
+}
+
 test "unusable input gives a reason and no figures" with scenarios {
   (arguments, message) = each(
     ("register.csv lost", "lost: no such file or folder"),
