@@ -212,5 +212,35 @@ expect said("12 locked, house empty") == :locked
 expect said(each("12 1020 empty", "12 empty confirmed", "12 not empty", "12 empty खाली"))
   == :garbled
 
+const deniable: [Str] = ["confirmed", "pakka", "पक्का", "empty", "खाली"]
+
+test "beside \"confirmed\" or \"empty\", \"no\" counts as \"not\" anywhere after the house's number" (
+  pieces: Pieces,
+  keyword_at: Size,
+  no_at: Size,
+) {
+  start = each("12", "12 4521", "12 replaced 4600 0 15")
+  var typed = "{start} {pieces.map(piece => piece.typed).join(" ")}".words().map(word => Text(word))
+  typed.insert(1 + keyword_at % typed.size, each(deniable))
+  typed.insert(1 + no_at % typed.size, "not")
+  line = typed.join(" ")
+  denied = meaning(line.replace("not", each("no", "(NO.)")))
+  expect denied == meaning(line)
+  expect denied is not :visit(_, :seen(_, _), _) | :empty(_)
+}
+
+test "anywhere else, \"no\" adds nothing to a line" (pieces: Pieces) {
+  line = "{house_line(pieces)} {each(deniable)}"
+  expect meaning("house no. {line} # no dog") == meaning(line)
+  plain = house_line(pieces.filter(piece => piece is not :confirmed))
+  expect meaning("{plain} no. 4521") == meaning("{plain} 4521")
+}
+
+test "a \"no\" that may be part of a heading still ends the ward" {
+  line =
+    each("12 empty, locked ward no. 2", "12 empty, locked 2 no. ward", "2 no. ward closed, empty")
+  expect said("{line}\n12 4521") is :locked | :missed
+}
+
 expect parse(each("", "ward 1\n1 10", "2083-09", "month 2083-13")) fails Invalid { line: 1, .. }
 expect parse("month 2083-09\n2083 Poush\n2083 Magh") fails Invalid { line: 3, .. }
