@@ -60,6 +60,7 @@ These go by what the rounds say. README.md lists the slips that can't be told fr
   with a number, if the next word may be "ward" mistyped, or if it's garbled and has such a word.
 - A report of a replacement that has such a word, or a `locked` with a heading straight after it,
   counts for its house, and the lines below it are left out in the same way.
+- A `no` that counts as `not` never hides such a heading, so `7 empty, locked ward no. 2` ends its ward.
 - No other garbled line ends its ward, not even `२ नं.` or `2 vrd`. A lost heading is never guessed.
 - Wards with no heading are named in walking order, after the lines that were left out.
 - All that follows `#` is a note, even at the start of a line. A line with only a note or punctuation

@@ -79,6 +79,9 @@ Otherwise give every ward its heading, with nothing under it if the ward wasn't 
 **Put remarks after `#`.** Without it, `7 4530 at 10:30` passes for a report of a new meter, and holds
 back the house's readings until that line is corrected.
 
+On a line with a word for confirmed or empty, a `no` after the house's number counts as `not`. So
+`7 1900 confirmed: no` and `7 empty: no` are garbled, but `house no. 7 1900 confirmed` confirms.
+
 Once a replacement has been believed, type plain readings of the new meter. A line with the same old
 end and new start as the house's latest believed replacement is a repeat. It counts as a plain reading
 of its third number, keeping any `confirmed` and ignoring any `digits`. If an old meter's dial is dead,

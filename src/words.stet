@@ -123,12 +123,11 @@ fn key_of(chars: [Char]) -> Text {
   unicode.name_key(typed)
 }
 
-fn token(chars: [Char]) -> Token? {
+fn token(chars: [Char]) -> Token {
   claim every value: Size { (result == :number(value)) == (whole_number(chars) == value) }
 
   if whole_number(chars) is some(value) { return :number(value) }
   word = key_of(chars)
-  if is_filler(word) { return none }
   if keyword(word) is some(known) { :keyword(known) } else { :word(word) }
 }
 
@@ -157,16 +156,33 @@ pub fn is_blank(line: Str) -> Bool {
   true
 }
 
-pub fn tokens(line: Str) -> List<Token> {
+fn split(line: Str) -> List<Token> {
   chars = chars_to_read(line)
   var found = List<Token>(), start: Size = 0
   for at in 0..chars.size {
     kind = kind_at(chars, at)
     if at + 1 < chars.size and kind_at(chars, at + 1) == kind { continue }
-    if kind is not :separator and token(chars[start..at + 1]) is some(next) { found.push(next) }
+    if kind is not :separator { found.push(token(chars[start..at + 1])) }
     start = at + 1
   }
 
+  found
+}
+
+// Whether a "no" may deny "confirmed" or "empty". Before the house's number, it means "number".
+fn has_denial(found: [Token]) -> Bool {
+  house_at = found.find_where(next => next is :number(_)) else return false
+  found.any(next => next is :keyword(:confirmed | :empty))
+    and found[house_at..].any(next => next is :word("no"))
+}
+
+// Leaves out fillers, apart from a "no" that's a denial. That comes last, since in its own place it
+// could hide a heading such as "ward no. 2".
+pub fn tokens(line: Str) -> List<Token> {
+  var found = split(line)
+  is_denied = has_denial(found)
+  found.retain(next => not (next is :word(word) and is_filler(word)))
+  if is_denied { found.push(:word("no")) }
   found
 }
 
