@@ -76,6 +76,16 @@ test "the sample village's bills" with scenarios {
   })
 }
 
+test "a line of punctuation changes no bill, under a heading or above the month" with scenarios {
+  rule = each("***", "___", "— …", "॥ # tea")
+  with_sample(() => {
+    typed = scenarios.read_file("2083-09.txt") else panic("the sample has this round")
+    write_file("ruled", "{rule}\n{typed.replace("\n", "\n{rule}\n")}")
+    options = "--print bills --tariff tariff.csv --payments payments.csv"
+    expect run_command("{earlier} ruled {options}") == CommandResult { stdout: sample_bills }
+  })
+}
+
 test "each part can be printed alone" with scenarios {
   with_sample(() => {
     expect run_command("{earlier} 2083-09.txt --print use").stdout == sample_use
