@@ -779,6 +779,7 @@ type TypedLine =
   | maximum(house: Small, units: Small)
   | fillers(house: Small)
   | note
+  | punctuation(Small)
   | month_again
 
 type TypedLines = List<(TypedLine, Bool)> where it.size <= 30
@@ -798,6 +799,7 @@ fn TypedLine.typed(self) -> Text {
     :maximum(house, units) => "{house} max {units}"
     :fillers(house) => "house #{house} 5000"
     :note => "# tea"
+    :punctuation(kind) => ["***", "— …", "? ॥ # tea"][kind - 1]
     :month_again => "2083 Jeth"
   }
 }
@@ -816,7 +818,7 @@ test "each line is quoted under its own house, sets its maximum, or is named as 
       typed: Text = if is_devanagari { in_devanagari(line.typed()) } else { line.typed() }
       text.add("{typed}\n")
       match line {
-        :note | :month_again => continue
+        :note | :punctuation(_) | :month_again => continue
         :heading(number, _) => {
           ward = number
           headed.push(number)
@@ -841,7 +843,7 @@ test "each line is quoted under its own house, sets its maximum, or is named as 
 
     write_file("round", text)
     outcome = run_command("homes round")
-    nobody_went = lines.all(((line, _)) => line is :note | :month_again)
+    nobody_went = lines.all(((line, _)) => line is :note | :punctuation(_) | :month_again)
     unheaded = [2, 1].filter(number => not nobody_went and not headed.has(number))
     warnings = unheaded.map(number => no_heading("round", number)).join("")
     expect outcome.exit_code == if left_out.is_empty() and unheaded.is_empty() { 0 } else { 1 }

@@ -81,17 +81,17 @@ test "a heading may spell ward with an O" {
   expect round.entries.keys() == [Address { ward: 2, house: 1 }]
 }
 
-fn white_space() -> List<Char> {
+fn chars_where(is_wanted: fn(Char) -> Bool) -> List<Char> {
   var found = List<Char>()
-  for code in 0..=0xffff {
-    if Char.of(u32(code)) is some(c) and c.is_space() { found.push(c) }
+  for code in 0..=0x1ffff {
+    if Char.of(u32(code)) is some(c) and is_wanted(c) { found.push(c) }
   }
 
   found
 }
 
 test "a note ends at any white space that isn't a space or a tab" {
-  c = each(white_space())
+  c = each(chars_where(other => other.is_space()))
   stays_on_line = c == '\t' or unicode.category(c).label == "Zs"
   expect (said("11 locked # dog{c}12 4521") == :missed) == stays_on_line
 }
@@ -179,6 +179,14 @@ test "a line with only words such as \"house\" is named, and doesn't end its war
 }
 
 expect parse("meter\nmonth 2083-09").strays.size == 1
+
+test "a line is blank whatever marks it has, but not if it has a letter or a digit" {
+  for mark in chars_where(c => unicode.category(c).label[0] is 'P' | 'S' | 'M' | 'Z') {
+    expect meaning("{mark}") is :blank
+    expect meaning("-{mark}{mark} * # 12 goats") is :blank
+    for other in ["a", "क", "7", "७", "②"] { expect meaning("{other}{mark}") is not :blank }
+  }
+}
 
 test "a house's remark isn't taken for a heading" {
   remark = each("hard to read", "was away", "bad dial", "wire cut", "बाटो छैन", "locked, in ward 5")
