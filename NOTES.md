@@ -29,6 +29,7 @@
 12. A new tariff never changes what an earlier month costs.
 13. I'm never charged on an estimate for a month in which my house is marked empty.
 14. A house that's never marked empty gets the same use, bills and visits as if there were no such mark.
+15. A line of only punctuation never changes anyone's use or bill.
 
 These go by what the rounds say. README.md lists the slips that can't be told from what was meant.
 
@@ -63,8 +64,9 @@ These go by what the rounds say. README.md lists the slips that can't be told fr
 - A `no` that counts as `not` never hides such a heading, so `7 empty, locked ward no. 2` ends its ward.
 - No other garbled line ends its ward, not even `२ नं.` or `2 vrd`. A lost heading is never guessed.
 - Wards with no heading are named in walking order, after the lines that were left out.
-- All that follows `#` is a note, even at the start of a line. A line with only a note or punctuation
-  is blank. One with only words such as "house" or "meter" is named, but doesn't end its ward.
+- All that follows `#` is a note, even at the start of a line. A line with only words such as
+  "house" or "meter" is named, but doesn't end its ward.
+- Any script's letter or numeral, even `②`, keeps a line from being blank.
 - A round's line ends at CR LF, or at any white space other than a space or a tab.
 - If a round gives a house two maximums, the first holds and the second is named as left out.
 - A line marks a house empty only if it has just the house's number and one `empty` or `खाली`, apart

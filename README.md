@@ -76,6 +76,8 @@ Otherwise give every ward its heading, with nothing under it if the ward wasn't 
 | `7 empty` | `७ खाली` | Nobody lives there, in this round alone. It may have a reading too, on another line |
 | `7 0012 # dog` | `७ ००१२ # कुकुर` | A note |
 
+A line with no letter or digit outside its note, such as `***`, is blank, even above the month.
+
 **Put remarks after `#`.** Without it, `7 4530 at 10:30` passes for a report of a new meter, and holds
 back the house's readings until that line is corrected.
 

@@ -141,11 +141,9 @@ fn may_hide_heading(tokens: [Token], said: Visit) -> Bool {
 }
 
 fn meaning(typed: Str) -> Meaning {
+  if words.is_blank(typed) { return :blank }
   tokens = words.tokens(typed)
-  if tokens.is_empty() {
-    return if words.is_blank(typed) { :blank } else { :only_fillers }
-  }
-
+  if tokens.is_empty() { return :only_fillers }
   if month_heading(tokens) is some(named) { return :month(named) }
   if ward_heading(tokens) is some(ward) { return :ward(ward) }
   house = house_number(tokens) else return :unknown

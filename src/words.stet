@@ -146,15 +146,12 @@ pub fn mentions_meter(line: Str) -> Bool {
   meter_names.any(name => text.contains(name))
 }
 
-// Whether a line has only spaces, punctuation and a comment.
-pub fn is_blank(line: Str) -> Bool {
-  chars = chars_to_read(line)
-  for at in 0..chars.size {
-    if kind_at(chars, at) is not :separator { return false }
-  }
-
-  true
+fn is_letter_or_digit(c: Char) -> Bool {
+  unicode.is_letter(c) or unicode.category(c) is :decimal_number | :letter_number | :other_number
 }
+
+// Whether a line has no letter or digit, in any script, outside its comment.
+pub fn is_blank(line: Str) -> Bool { not chars_to_read(line).any(c => is_letter_or_digit(c)) }
 
 fn split(line: Str) -> List<Token> {
   chars = chars_to_read(line)
