@@ -449,6 +449,37 @@ test "a line that says no neither confirms a number nor marks a house empty" wit
   })
 }
 
+test "punctuation doesn't let a new meter pass for a rollover" with scenarios {
+  with_sample(() => {
+    rows = ["7,Sita", "2,Pemba", "5,Hari"].map(house => "1,{house},4,100,2083-06,9950")
+      + ["9,Maya", "4,Dhan", "6,Gopal"].map(house => "1,{house},4,100,2083-06,1000")
+    write_file("homes", "ward,house,name,digits,max,opened,reading\n{rows.join("\n")}")
+    write_file(
+      "kartik",
+      "___\nmonth 2083-07\nward 1\n7 meter replaced!\n२ मिटर फेरियो|\n5 *replaced*\n— …\n"
+        + "९ १०४०|\n4 1030\n6 1020\n",
+    )
+    write_file(
+      "mangsir",
+      "___\nmonth 2083-08\nward 1\n***\n7 0040\n2 0040\n5 0040\n॥ # tea\n"
+        + "9 empty!\n4 1900 confirmed?\n६ १०४५॥\n",
+    )
+    stdout = """
+      Use in 2083-08
+
+      ward  house  reading  use  total  max  basis      name
+         1      7             0      0  100  estimated  Sita
+         1      2             0      0  100  estimated  Pemba
+         1      5             0      0  100  estimated  Hari
+         1      9             0     40  100  empty      Maya
+         1      4            30     60  100  estimated  Dhan
+         1      6     1045   25     45  100  read       Gopal
+
+      """
+    expect run_command("homes kartik mangsir --print use") == CommandResult { stdout }
+  })
+}
+
 test "unusable input gives a reason and no figures" with scenarios {
   (arguments, message) = each(
     ("register.csv lost", "lost: no such file or folder"),
