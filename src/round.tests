@@ -171,6 +171,50 @@ test "saying that the meter has stopped never hides its replacement" (pieces: Pi
   }
 }
 
+// A line with `mark` before its house's number, at its end, or in place of each of its spaces.
+fn with_mark(line: Str, mark: Str) -> List<Text> {
+  ["{mark}{line}", "{line}{mark}", line.replace(" ", mark)]
+}
+
+test "an exclamation mark, a bar and a double danda count as a danda does" (pieces: Pieces) {
+  line = each(house_line(pieces), "12 empty", "ward 2", "month 2083 9")
+  mark = each("!", "|", "॥")
+  for typed in with_mark(line, "।") { expect meaning(typed.replace("।", mark)) == meaning(typed) }
+}
+
+test "a mark hides no report of a new meter, however that's worded" (pieces: Pieces) {
+  line = house_line(pieces)
+  if not account.reports_replacement(said(line)) { return }
+  for typed in with_mark(line, each("?", "…", "* *", "_", "ः", "✔\u{fe0f}")) {
+    expect said(typed) == :garbled_replacement
+  }
+}
+
+test "no punctuation or symbol hides a report of a new meter, unless it starts a note" {
+  line = each("12 replaced", "१२ ताला, नयाँ मिटर")
+  for mark in chars_where(c => unicode.is_punctuation_or_symbol(c) and c != '#') {
+    for typed in with_mark(line, "{mark}") {
+      expect meaning(typed) == :visit(12, :garbled_replacement, false)
+    }
+  }
+}
+
+test "a mark never lets a line give a number, or mark its house empty" (pieces: Pieces) {
+  line = each(house_line(pieces), "12 4521 confirmed", "12 empty")
+  for typed in with_mark(line, each("?", "…", "*")) {
+    expect meaning(typed) is :unknown | :visit(12, :garbled | :garbled_replacement | :locked, false)
+  }
+}
+
+test "a report with marks in it still ends a ward whose heading it may hide" {
+  line = each("12 replaced? ward 2", "12 replaced? *ward* 2", "12 replaced? w?rd 2", "*12 new ward")
+  expect meaning(line) == :visit(12, :garbled_replacement, true)
+}
+
+expect said("12 locked, *new* one fitted") == :garbled_replacement
+expect said("12 locked, *new* tenant") == :locked
+expect said(each("12 *new* max 150", "12 452.1 5?")) == :garbled
+
 test "a line with only words such as \"house\" is named, and doesn't end its ward" {
   line = each("house #7 4521", "घर नं. #७ ४५२१", "no meter")
   round = parse("month 2083-09\nward 1\n{line}\n--- # a rule\n1 10")
