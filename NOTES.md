@@ -54,6 +54,9 @@ These go by what the rounds say. README.md lists the slips that can't be told fr
   ignored even if no dial has that length.
 - "New" reports a replacement too, except in `new max 150`, or on a `locked` line that has no number
   and doesn't mention the meter. Three numbers on a `locked` line count if it mentions the meter.
+- A line that would report a new meter with spaces in place of its marks is a garbled report, even if a
+  mark comes before the house's number, as in `*7 replaced*`. Symbols, emoji and `ः` are marks too.
+  A mark inside a word, as in `re*placed`, is a misspelling.
 - If lines about one house disagree, none is used, whatever their order. But any line outranks
   `locked`, and a `confirmed` one outranks the rest, though it can't hide a reported replacement.
 - A line that is neither a heading nor a house's line may be a mistyped ward heading. So the lines

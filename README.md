@@ -77,6 +77,9 @@ Otherwise give every ward its heading, with nothing under it if the ward wasn't 
 | `7 0012 # dog` | `७ ००१२ # कुकुर` | A note |
 
 A line with no letter or digit outside its note, such as `***`, is blank, even above the month.
+Elsewhere, each of `, . : ; = - – / ( ) ! | । ॥` counts as a space, apart from a decimal point. Any other
+mark garbles a reading, as in `7 104?` or `7 1900 confirmed?`. It doesn't hide a report of a new meter,
+so `7 replaced?` and `7 *replaced*` hold back the house's readings.
 
 **Put remarks after `#`.** Without it, `7 4530 at 10:30` passes for a report of a new meter, and holds
 back the house's readings until that line is corrected.

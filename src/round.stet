@@ -140,7 +140,7 @@ fn may_hide_heading(tokens: [Token], said: Visit) -> Bool {
   }
 }
 
-fn meaning(typed: Str) -> Meaning {
+fn literal_meaning(typed: Str) -> Meaning {
   if words.is_blank(typed) { return :blank }
   tokens = words.tokens(typed)
   if tokens.is_empty() { return :only_fillers }
@@ -154,6 +154,21 @@ fn meaning(typed: Str) -> Meaning {
 
   // A garbled line tells its house nothing, but a report of a replacement has to reach it.
   if is_doubtful and said is :garbled { :unknown } else { :visit(house, said, is_doubtful) }
+}
+
+// A mark such as ? may show doubt, so no number is read past one. But it mustn't hide a report of a
+// new meter, or that would be compared with the old one.
+fn meaning(typed: Str) -> Meaning {
+  literal = literal_meaning(typed)
+  if literal is :unknown | :visit(_, :garbled | :locked, _)
+      and words.without_marks(typed) is some(plain)
+      and literal_meaning(plain) is :visit(house, said, is_doubtful)
+      and account.reports_replacement(said) {
+    ends_ward = is_doubtful or may_hide_heading(words.tokens(typed), said)
+    return :visit(house, :garbled_replacement, ends_ward)
+  }
+
+  literal
 }
 
 // Some phones and editors end a line in other ways. The line below would then be lost in this one's

@@ -63,6 +63,11 @@ fn digit_value(c: Char) -> Int? {
   }
 }
 
+fn is_separator(c: Char) -> Bool {
+  c.is_space()
+    or c is ',' | '.' | ':' | ';' | '=' | '-' | '–' | '/' | '(' | ')' | '।' | '॥' | '|' | '!'
+}
+
 type Kind = digit | separator | letter
 
 // A point between two digits doesn't separate them, or 4521.6 would pass for two numbers.
@@ -71,11 +76,7 @@ fn kind_at(chars: [Char], at: Size) -> Kind {
   is_decimal_point = c == '.'
     and [at - 1, at + 1].all(beside => chars.get(beside) is some(d) and digit_value(d) is not none)
   if digit_value(c) is not none or is_decimal_point { return :digit }
-  if c.is_space() or c is ',' | '.' | ':' | ';' | '=' | '-' | '–' | '/' | '(' | ')' | '।' {
-    return :separator
-  }
-
-  :letter
+  if is_separator(c) { :separator } else { :letter }
 }
 
 spec fn is_numeral(chars: [Char]) -> Bool {
@@ -152,6 +153,21 @@ fn is_letter_or_digit(c: Char) -> Bool {
 
 // Whether a line has no letter or digit, in any script, outside its comment.
 pub fn is_blank(line: Str) -> Bool { not chars_to_read(line).any(c => is_letter_or_digit(c)) }
+
+// Whether this is something like ? or *, which `tokens` takes for a letter. A vowel sign does
+// belong to its word, but a visarga is often typed for a colon.
+fn is_mark(c: Char) -> Bool {
+  if is_separator(c) or is_letter_or_digit(c) { return false }
+  c == 'ः' or unicode.category(c) is not :nonspacing_mark | :spacing_mark
+}
+
+// The line with spaces in place of its marks, or none if it has no mark.
+pub fn without_marks(line: Str) -> Text? {
+  chars = chars_to_read(line)
+  if not chars.any(c => is_mark(c)) { return none }
+  parts = chars.split_where(c => is_mark(c) or c.is_space())
+  parts.filter(part => not part.is_empty()).map(part => key_of(part)).join(" ")
+}
 
 fn split(line: Str) -> List<Token> {
   chars = chars_to_read(line)
