@@ -261,6 +261,38 @@ test "a repeat keeps \"confirmed\", ignores \"digits\" and holds nothing back" w
   })
 }
 
+test "only the same replacement settles one that was doubted" with scenarios {
+  with_sample(() => {
+    rows = ["7,Sita", "2,Pemba", "5,Hari", "9,Maya"].map(house => "1,{house},4,100,2083-06,30")
+    rounds = [
+      "ward 1\n7 replaced 0060 0 110\n2 replaced 0060 0 110\n5 meter replaced\n"
+        + "9 replaced 0060 0 110 confirmed",
+      "ward 1\n7 replaced 0150 0 10\n2 replaced 0600 0 130\n5 locked\n9 replaced 0150 0 10",
+      "ward 1\n7 replaced 0150 0 25 confirmed\n2 replaced 60 0 150\n5 replaced 0060 0 70\n9 0025",
+    ]
+    stdout = """
+      Use in 2083-09
+
+      ward  house  reading  use  total  max  basis      name
+         1      7             0      0  100  estimated  Sita
+         1      2     0150  180    180  100  replaced   Pemba
+         1      5     0070  100    100  100  replaced   Hari
+         1      9     0025   15    205  100  read       Maya
+
+      Visit again for 2083-09, in walking order
+
+      Ward 1
+        House 7, Sita
+          A different replacement was doubted in 2083-07. Correct that round.
+          Line 3: 7 replaced 0150 0 25 confirmed
+          The old meter was last read 3 months ago, at 0030.
+          If it wasn't replaced, correct the earlier round that says it was.
+
+      """
+    expect run_village(rows, rounds, "both") == CommandResult { stdout }
+  })
+}
+
 test "a new maximum doesn't reach back over locked months" with scenarios {
   with_sample(() => {
     rows = [
