@@ -159,4 +159,63 @@ test "a repeat gets a plain reading's figures and advice, whatever lines are aro
   }
 }
 
+type Units = Int where 0 <= it <= 150
+
+// What's used on the meter that starts the month, and on a new one if it's replaced.
+data TrueMonth { used: Units, used_on_new: Units?, is_confirmed: Bool }
+
+type TrueMonths = List<TrueMonth> where it.size <= 8
+
+test "however often a meter is replaced, a real reading totals what was really used" (
+  months: TrueMonths,
+) {
+  var shows = 9950, used = 0, typed = List<Text>()
+  for at, month in months {
+    shows = (shows + month.used) % 10_000
+    used += month.used
+    var line = "1 {shows}"
+    if month.used_on_new is some(units) {
+      // Each new meter starts at another number, so none passes for the one before.
+      line = "1 replaced {shows} {at} {at + units}"
+      shows = at + units
+      used += units
+    }
+
+    typed.push(if month.is_confirmed { "{line} confirmed" } else { line })
+    row = page_after(typed.map(text => text[..])).statements[0]
+    if row.use.basis is :real(_) { expect row.total == used }
+  }
+}
+
+test "a doubted replacement outlasts any other lines, until it's typed again" (
+  months: LaterMonths,
+) {
+  doubted = each("9960 0 500", "9960 0 10000 confirmed", "9960 0 500 digits 5")
+  between = months.map(lines => lines.map(line => line.typed(is_plain: true)).join("\n"))
+  typed: List<Text> = ["1 replaced", "1 replaced {doubted}", "1 replaced 9960 0 900"] + between
+  earlier = typed.map(text => text[..])
+  for other in ["1 replaced 9961 0 5", "1 replaced 9960 1 5 confirmed"] {
+    expect list_after(earlier + [other])
+      .contains("A different replacement was doubted in 2083-02. Correct that round.")
+  }
+
+  settled = earlier + ["1 replaced 9960 0 50", "1 replaced 70 0 5"]
+  expect page_after(settled).statements[0].total == 85
+}
+
+test "a repeat is still a plain reading while a later replacement is doubted" {
+  earlier: List<Str> = ["1 replaced 9960 0 18", "1 replaced 30 0 500"]
+  expect list_after(earlier + ["1 replaced 9960 0 40"]).replace("replaced 9960 0 ", "")
+    == list_after(earlier + ["1 40"])
+}
+
+test "any believed replacement settles a report that's garbled, or whose lines disagree" {
+  unclear = each(
+    "1 replaced 9960 0 20.5",
+    "1 replaced 9960 0 20 digits 0",
+    "1 replaced 9960 0 500\n1 replaced 9960 0 501",
+  )
+  expect page_after([unclear, "1 replaced 9970 1 31"]).statements[0].total == 50
+}
+
 expect not list_after(["1 locked \u{1b}[2J"]).contains("\u{1b}")
