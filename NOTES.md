@@ -30,6 +30,7 @@
 13. I'm never charged on an estimate for a month in which my house is marked empty.
 14. A house that's never marked empty gets the same use, bills and visits as if there were no such mark.
 15. A line of only punctuation never changes anyone's use or bill.
+16. While my replacement is doubted, no replacement with another old end or new start is billed.
 
 These go by what the rounds say. README.md lists the slips that can't be told from what was meant.
 
@@ -47,6 +48,9 @@ These go by what the rounds say. README.md lists the slips that can't be told fr
   the maximum. With only the opening reading to go by, it's zero.
 - A replacement's two dials share one maximum. Until a reported replacement is believed, the house's
   plain readings are estimated. A garbled line with three numbers after the house's counts as a report.
+- A replacement with a number that's too long for its dial is well-formed, and doubted. One whose
+  `digits` no dial has is garbled.
+- If the same replacement is doubted in several rounds, the list names the first of them.
 - A repeat is a plain reading before a house's lines are compared. So it doesn't settle a later
   report of a new meter. An older replacement, or one that was never believed, can't be repeated.
 - A garbled line is never a repeat. So after `7 replaced 60 0 18`, `7 60 0 30` or `7 replaced 60 0 30.5`

@@ -92,6 +92,11 @@ end and new start as the house's latest believed replacement is a repeat. It cou
 of its third number, keeping any `confirmed` and ignoring any `digits`. If an old meter's dial is dead,
 give its last real reading as its end.
 
+If a house's lines come to a well-formed replacement that's doubted, only one with the same old end and
+new start can settle it, and that one is judged as usual. Until then no other replacement is believed,
+even if it's confirmed, and the list says which round to correct. So mend a slip in either of those two
+numbers in its own round.
+
 **`7 empty` has to be a line of its own, in each round while the family is away.** `7 locked, house empty`
 only says that the door was locked, and `7 1020 empty` is garbled. Nothing is estimated for an empty
 month, so its `use` is 0, and its `basis` is `empty`. It still counts as a month, in the sum of maximums
@@ -240,6 +245,12 @@ Some slips can't be told from what was meant:
   later, as the sum of maximums grows. So mend lines that are left out, and follow up doubted numbers.
 - A real second replacement with the same old end and new start as the one before passes for a repeat.
   An older replacement than the latest, if it's typed again, is taken for a new one.
+- A report of a new meter that's garbled, or whose lines disagree, has no numbers to compare, so any
+  believed replacement settles it. If that's really a second replacement, two meters are compared. So
+  correct such a report in its own round.
+- A replacement that's refused while a different one is doubted isn't remembered. If it was real, and a
+  later round settles the first, its meter is as good as unreported. Correcting the first one's own round
+  avoids that.
 - A dial that goes all the way around between two real readings loses that turn.
 - If a ward's heading is missing, has the wrong number, or is part of a note or of the remark on a
   `locked` line, the lines below it go to the wrong ward. So they do if it begins with its number and

@@ -1,5 +1,6 @@
 // One household's account, which turns each month's visit into that month's use.
 import ./dial { Doubt, Meter, Movement, Replacement, Sighting }
+import ./month { Month }
 
 // Units a month. No dial counts higher.
 pub type Maximum = Int where 0 <= it <= 999_999_999
@@ -15,12 +16,22 @@ pub type Visit =
   | impossible_digits(change: Replacement, is_confirmed: Bool)  // Only its `digits` is garbled.
 
 // Why a month has no real reading.
-pub type Reason = locked | missed | garbled | conflicting | unsettled_replacement | doubted(Doubt)
+pub type Reason =
+  | locked
+  | missed
+  | garbled
+  | conflicting
+  | unsettled_replacement
+  | different_replacement(doubted_in: Month)
+  | doubted(Doubt)
 
 pub type Basis = real(Movement) | estimated(Reason)
 
 // A month's use. It's negative if earlier estimates came to more than the dials now show.
 pub data Use { units: Int, basis: Basis, is_empty: Bool }
+
+// A well-formed replacement that wasn't believed, and the month of the round that first gave it.
+pub data DoubtedReplacement { change: Replacement, month: Month }
 
 pub type Account {
   pub readonly maximum: Maximum,
@@ -36,8 +47,12 @@ pub type Account {
 
   // A replacement was reported and not believed, so `meter` may no longer be the one on the wall.
   pub readonly awaits_replacement: Bool = false,
+
+  // The one that's awaited, if its numbers are known. Any other may be of a later meter.
+  pub readonly doubted: DoubtedReplacement? = none,
 }
   claim @total == @metered + @estimates.sum()
+  claim @doubted is none or @awaits_replacement
 
 pub fn Account.new(meter: Meter, maximum: Maximum) -> Account { Account { meter, maximum } }
 
@@ -64,6 +79,10 @@ pub fn reports_replacement(visit: Visit) -> Bool {
   visit is :seen(:replacement(_), _) | :garbled_replacement | :impossible_digits(_, _)
 }
 
+fn is_same_change(first: Replacement, second: Replacement) -> Bool {
+  first.old_final == second.old_final and first.new_start == second.new_start
+}
+
 // What one line counts as. The latest replacement, typed again, is just a plain reading.
 pub fn Account.interpret(self, said: Visit) -> Visit {
   (change, is_confirmed) = match said {
@@ -73,11 +92,16 @@ pub fn Account.interpret(self, said: Visit) -> Visit {
   }
 
   latest = @replacement else return said
-  is_repeat = change.old_final == latest.old_final and change.new_start == latest.new_start
-  if is_repeat { :seen(:reading(change.new_now), is_confirmed) } else { said }
+  if is_same_change(change, latest) { :seen(:reading(change.new_now), is_confirmed) } else { said }
 }
 
 fn Account.assess(self, visit: Visit) -> Basis {
+  if visit is :seen(:replacement(change), _)
+      and @doubted is some(awaited)
+      and not is_same_change(change, awaited.change) {
+    return :estimated(:different_replacement(awaited.month))
+  }
+
   match visit {
     :seen(:reading(_), _) if @awaits_replacement => :estimated(:unsettled_replacement)
     :seen(sighting, is_confirmed) => match dial.judge(
@@ -99,18 +123,36 @@ fn Account.assess(self, visit: Visit) -> Basis {
 
 // Call this once for each month, in order. `is_empty` says that the house is marked empty in it.
 // That only stops an estimate: a real reading counts in full, or its units would be lost.
-pub fn Account.close_month(edit self, visit: Visit, is_empty: Bool) -> Use {
+pub fn Account.close_month(edit self, month: Month, visit: Visit, is_empty: Bool) -> Use {
   spec before = old self
   spec allowed = before.declared + before.maximum
 
   claim @total == before.total + result.units and @maximum == before.maximum
   claim result.is_empty == is_empty
 
-  // Exactly the credible sightings are real, apart from a plain reading of an unknown meter.
+  // Exactly the credible sightings are real, apart from those that may be of an unknown meter.
   claim (result.basis is :real(_))
     == (visit is :seen(sighting, is_confirmed)
       and dial.is_credible(before.meter, sighting, allowed, is_confirmed)
-      and not (before.awaits_replacement and sighting is :reading(_)))
+      and match (sighting, before.doubted) {
+        (:reading(_), _) => not before.awaits_replacement
+        (:replacement(change), some(awaited)) => is_same_change(change, awaited.change)
+        (:replacement(_), none) => true
+      })
+
+  // While a replacement is doubted, nothing is billed but one with its old end and new start.
+  claim if before.doubted is some(awaited) and result.basis is :real(_) {
+    visit is :seen(:replacement(change), _)
+      and change.old_final == awaited.change.old_final
+      and change.new_start == awaited.change.new_start
+  }
+
+  // The first one to be doubted is remembered until then, and none takes its place.
+  claim @doubted == match (result.basis, before.doubted, visit) {
+    (:real(_), _, _) => none
+    (_, none, :seen(:replacement(change), _)) => some(DoubtedReplacement { change, month })
+    else => before.doubted
+  }
 
   // With the estimates since the last real reading, a real one totals what the dials show.
   claim if result.basis is :real(_) and visit is :seen(sighting, _) {
@@ -159,6 +201,7 @@ pub fn Account.close_month(edit self, visit: Visit, is_empty: Bool) -> Use {
       @metered += moved.units
       @total += units
       @awaits_replacement = false
+      @doubted = none
       if visit is :seen(:replacement(change), _) { @replacement = change }
       Use { units, basis, is_empty }
     }
@@ -168,6 +211,10 @@ pub fn Account.close_month(edit self, visit: Visit, is_empty: Bool) -> Use {
       @declared += @maximum
       @total += units
       if reports_replacement(visit) { @awaits_replacement = true }
+      if @doubted is none and visit is :seen(:replacement(change), _) {
+        @doubted = DoubtedReplacement { change, month }
+      }
+
       Use { units, basis, is_empty }
     }
   }

@@ -7,8 +7,8 @@ fn replaced(old_final: dial.Typed, new_start: dial.Typed, new_now: dial.Typed) -
 // Each month's use on a four-digit meter with a maximum of 100. An estimate is marked with ~.
 fn months(opening: Int, visits: [Visit]) -> Text {
   var account = Account(Meter { digits: 4, shows: opening }, 100), figures = List<Text>()
-  for visit in visits {
-    use = account.close_month(visit, is_empty: false)
+  for count, visit in visits {
+    use = account.close_month(Month { count }, visit, is_empty: false)
     figures.push(if use.basis is :real(_) { "{use.units}" } else { "~{use.units}" })
   }
 
@@ -39,7 +39,12 @@ test "a slip that was believed is made up once the dial passes it" {
 }
 
 test "a new meter's reading isn't taken for the old meter's rollover" {
-  report = each(replaced(9690, 0, 10), Visit.garbled_replacement)
+  report = each(replaced(9960, 0, 1000), Visit.garbled_replacement)
   visits = [report, reading(30), replaced(9960, 0, 50), reading(70)]
   expect months(9950, visits) == "~0 ~0 60 20"
+}
+
+test "a slip in a replacement's old end isn't cured by the true one in a later month" {
+  visits = [replaced(9690, 0, 10), reading(30), replaced(9960, 0, 50), reading(70)]
+  expect months(9950, visits) == "~0 ~0 ~0 ~0"
 }

@@ -104,7 +104,7 @@ fn statement(household: Household, edit account: Account, typed: Round) -> State
 
   before = copy account
   visit = round.combine(visits)
-  use = account.close_month(visit, is_empty: marks is not none)
+  use = account.close_month(typed.month, visit, is_empty: marks is not none)
   Statement { household, before, lines, visit, use, total: account.total }
 }
 

@@ -1,8 +1,9 @@
 // What each household's account has to hold after each month, going by the rounds alone. Only
 // claims use this. It's kept apart from the code that it checks, so that one slip can't change
 // both.
-import ./account { Account, Visit }
-import ./dial { Meter, Replacement }
+import ./account { Account, DoubtedReplacement, Visit }
+import ./dial { Meter, Replacement, Sighting }
+import ./month { Month }
 import ./register { Address, Household }
 import ./round { Round }
 
@@ -15,7 +16,8 @@ pub spec data Ledger {
   estimated: Int = 0,  // for those months together
   declared: Int = 0,   // the sum of those months' own maximums
   awaits_replacement: Bool = false,
-  replacement: Replacement? = none,  // the latest that was believed
+  replacement: Replacement? = none,     // the latest that was believed
+  doubted: DoubtedReplacement? = none,  // the earliest since the last real reading
 }
 
 pub spec fn Ledger.total(self) -> Int { @metered + @estimated }
@@ -31,16 +33,24 @@ pub spec fn of(account: Account) -> Ledger {
     declared: account.declared,
     awaits_replacement: account.awaits_replacement,
     replacement: account.replacement,
+    doubted: account.doubted,
   }
 }
 
-pub spec fn Ledger.after_visit(self, visit: Visit, is_empty: Bool) -> Ledger {
+// Whether a sighting starts from the meter that was last read, as far as the rounds can tell.
+pub spec fn Ledger.knows_meter(self, sighting: Sighting) -> Bool {
+  :replacement(change) = sighting else return not @awaits_replacement
+  awaited = @doubted else return true
+  change.old_final == awaited.change.old_final and change.new_start == awaited.change.new_start
+}
+
+pub spec fn Ledger.after_visit(self, month: Month, visit: Visit, is_empty: Bool) -> Ledger {
   months = @unread + 1
   declared = @declared + @maximum
   if visit is :seen(sighting, is_confirmed)
       and months > 0
       and dial.is_credible(@meter, sighting, declared, is_confirmed)
-      and not (@awaits_replacement and sighting is :reading(_)) {
+      and @knows_meter(sighting) {
     shown = dial.dials_show(@meter, sighting)
     meter = match sighting {
       :reading(now) => Meter { digits: @meter.digits, shows: now }
@@ -65,6 +75,10 @@ pub spec fn Ledger.after_visit(self, visit: Visit, is_empty: Bool) -> Ledger {
     estimated: if is_empty { @estimated } else { @estimated + min(@average, @maximum) },
     declared,
     awaits_replacement: @awaits_replacement or account.reports_replacement(visit),
+    doubted: match (@doubted, visit) {
+      (none, :seen(:replacement(change), _)) => some(DoubtedReplacement { change, month })
+      else => @doubted
+    },
   }
 }
 
@@ -92,7 +106,8 @@ pub spec fn Ledger.after_round(self, address: Address, typed: Round) -> Ledger {
     @maximum
   }
 
-  Ledger { ..self, maximum }.after_visit(@visit_to(address, typed), typed.vacancies.has(address))
+  visit = @visit_to(address, typed)
+  Ledger { ..self, maximum }.after_visit(typed.month, visit, typed.vacancies.has(address))
 }
 
 pub spec fn round_for(month: Int, rounds: [Round]) -> Round? {

@@ -25,6 +25,8 @@ fn explanation(row: Statement, reason: Reason) -> Text {
     :conflicting =>
       "The lines disagree. Delete the wrong one, or add \"confirmed\" to the right one."
     :unsettled_replacement => "A new meter was reported. It needs one line: {replacement_form}."
+    :different_replacement(doubted_in) =>
+      "A different replacement was doubted in {doubted_in}. Correct that round."
     :doubted(:off_the_dial) => "A number has more digits than the dial."
     :doubted(:too_high) => {
       "The use would be {use_if_confirmed(row)} units, over the maximum. "
