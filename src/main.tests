@@ -136,7 +136,7 @@ fn run_village(rows: [Str], rounds: [Str], print: Str = "use") -> CommandResult 
   write_file("homes", "ward,house,name,digits,max,opened,reading\n{rows.join("\n")}")
   var command = "--print {print} homes"
   for at, lines in rounds {
-    write_file("round{at}", "month 2083-{at + 7}\n{lines}\n")
+    write_file("round{at}", "month {2083 + (at + 6) / 12}-{(at + 6) % 12 + 1}\n{lines}\n")
     command.add(" round{at}")
   }
 
@@ -1176,6 +1176,34 @@ test "a catch-up gives empty months no share" with scenarios {
 
       """
     expect run_bills(three_houses, rounds) == CommandResult { stdout }
+  })
+}
+
+test "if every month that a reading covers was empty, they all share its units" with scenarios {
+  with_sample(() => {
+    rows = ["7,Sita", "2,Pemba", "5,Hari"].map(house => "1,{house},4,100,2083-06,1000")
+    away = "ward 1\n7 empty\n2 empty\n5 empty"
+    rounds = [
+      "ward 1\n7 1040\n2 1040\n5 1040",
+      "ward 1\n7 empty\n2 locked\n5 empty",
+      away,
+      away,
+      away,
+      away,
+      "ward 1\n7 empty\n7 1240\n2 empty\n2 1100\n5 empty\n5 1040",
+    ]
+    stdout = """
+      Bills for 2084-01, in rupees
+
+      ward  house  units  previous  charge  adjusted  paid      due  basis  name
+         1      7     34    760.00  212.00    528.00  0.00  1500.00  empty  Sita
+         1      2      0    920.00  100.00    185.00  0.00  1205.00  empty  Pemba
+         1      5      0    760.00  100.00      0.00  0.00   860.00  empty  Hari
+
+      Owed 3565.00, in credit 0.00, paid this month 0.00
+
+      """
+    expect run_bills(rows, rounds) == CommandResult { stdout }
   })
 }
 
