@@ -39,12 +39,12 @@ pub spec fn occupied(count: Int, months: [Figure]) -> Int {
   occupied(count - 1, months) + if months.get(count - 1) is some(:empty(_)) { 0 } else { 1 }
 }
 
-// The share of one of the `months` that a real reading covers. Empty ones get none, but if all are
-// empty, the month of the reading gets all the units.
+// The share of one of the `months` that a real reading covers. Empty ones get none, unless all are
+// empty.
 pub spec fn share_among(units: Int, months: [Figure], at: Int) -> Int {
   sharing = occupied(months.size, months)
-  if months.get(at) is not some(:empty(_)) { return share(units, sharing, occupied(at, months)) }
-  if sharing == 0 and at == months.size - 1 { units } else { 0 }
+  if sharing == 0 { return share(units, months.size, at) }
+  if months.get(at) is some(:empty(_)) { 0 } else { share(units, sharing, occupied(at, months)) }
 }
 
 // Whichever months are empty, no unit is lost or charged twice, and the others share evenly.
@@ -60,15 +60,24 @@ pub proof fn empty_months_lose_no_units(units: Size, months: [Figure]) {
     }
   }
 
-  // An empty month has a share only if it has the reading, and no other month could take it.
+  // An empty month has a share only if no other month could take it, and then none has to bear
+  // more than its part.
   claim every at, figure in months {
     if figure is :empty(_) and share_among(units, months, at) != 0 {
-      at == months.size - 1 and every other in months { other is :empty(_) }
+      every other in months { other is :empty(_) }
+    }
+  }
+
+  claim if every figure in months { figure is :empty(_) } {
+    every earlier in 0..months.size {
+      every later in earlier..months.size {
+        0 <= share_among(units, months, later) - share_among(units, months, earlier) <= 1
+      }
     }
   }
 
   sharing = occupied(months.size, months)
-  if sharing > 0 { shares_are_even(units, sharing) }
+  shares_are_even(units, if sharing > 0 { sharing } else { months.size })
   occupied_grows(months.size, months)
   first_shares_among(units, months, months.size)
 }
@@ -91,8 +100,11 @@ proof fn first_shares_among(units: Size, months: [Figure], count: Size) {
   spec sharing = occupied(months.size, months)
 
   claim range_list(0, count).sum(at => share_among(units, months, at))
-    == range_list(0, occupied(count, months)).sum(at => share(units, sharing, at))
-      + if sharing == 0 and 0 < count and count == months.size { units } else { 0 }
+    == if sharing == 0 {
+      range_list(0, count).sum(at => share(units, months.size, at))
+    } else {
+      range_list(0, occupied(count, months)).sum(at => share(units, sharing, at))
+    }
 
   if count > 0 { first_shares_among(units, months, count - 1) }
 }

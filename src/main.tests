@@ -1389,7 +1389,7 @@ fn BilledHouse.live(
   @last_reading = @dial
   @average = shown / months
   for back in 0..months { @units[latest - back] = 0 }
-  if @occupied.is_empty() { @occupied.push(latest) }
+  if @occupied.is_empty() { @occupied = List.filled_by(months, back => latest - back) }
   for unit in 0..shown { @units[@occupied[unit % @occupied.size]] += 1 }
   @occupied.clear()
   if is_empty { return "empty" }
