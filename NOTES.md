@@ -1,13 +1,7 @@
 # Notes
 
 ## Open questions
-- **What if an empty house's meter is read, and has moved?** An empty month is meant to have no use
-  and no share, but then units would be lost, against rules 1 and 10. For now those rules win, in just
-  these two cases, and the `basis` is still `empty`:
-  - If a believed reading in an empty month differs from the estimates since the last one, the month's
-    `use` is that difference, as for any real reading, and not 0.
-  - If every month since the last real reading was empty, the month of the new reading is billed for
-    all that the dials show. Should those units be spread over the empty months instead?
+None.
 
 ## Rules that must always hold
 1. Once my meter is really read, my use since the last real reading totals exactly what the dials
@@ -23,7 +17,7 @@
 8. If the latest round has readings but no heading for my ward, the treasurer is warned.
 9. Typing my latest replacement again bills just what the plain reading would.
 10. Once my meter is really read, my charges and adjustments since the last real reading total exactly
-    what my shares cost, whatever was estimated between.
+    what my shares cost, whatever was estimated between, and even if every month was empty.
 11. What I owe is all that I've been charged less all that I've paid, to the paisa, with each receipt
     counted once.
 12. A new tariff never changes what an earlier month costs.

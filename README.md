@@ -134,8 +134,9 @@ is priced by its own month's tariff, and `adjusted` is the earlier months' new c
 charged. Above, Pemba was charged 260 for an estimate of 40, and that month's share of 15 costs 100.
 
 An empty month has 0 `units` and is charged the minimum. It gets no share, so 61 units over an empty, a
-locked, an empty and a read month become 0, 30, 0 and 31. But if the dial has moved and every month since
-the last real reading was empty, the month of the new reading is charged for those units.
+locked, an empty and a read month become 0, 30, 0 and 31. But if every month that a reading covers was
+empty, they all share its units, like any catch-up. The bill then shows the last share and the adjustment,
+and its `basis` is still `empty`.
 
 **Nothing is saved, so correcting an old round, tariff or payment reworks `previous`.** Keep every old
 tariff and payment in its file. To change prices, add rows with a new `from`.
@@ -215,7 +216,7 @@ proofs don't rule out a crash. Proved, for any number of households, lines and m
   come last.
 - **Empty houses.** A month is empty exactly when its own round marks the house so. With no real reading
   in that month, its use and its bill's units are 0. It gets no share of a catch-up, with one exception:
-  if every month since the last real reading was empty, the month of the new reading gets all the units.
+  if every month that a reading covers was empty, they all share its units evenly, larger shares last.
 - **What's due.** A household's bill goes by the same readings and estimates as its use. Its `due` is
   all that it's been charged less all that it's paid up to this month, to the paisa, and its other
   figures are as described above.

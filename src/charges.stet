@@ -22,14 +22,18 @@ fn share(units: Size, months: Size, at: Size) -> Size {
   units / months + if at >= months - units % months { 1 } else { 0 }
 }
 
-// The share of each month that a real reading covers. An empty month gets none. But if they're all
-// empty, the units would be lost, so they go to the month of the reading, as in the use table.
+// The share of each month that a real reading covers. An empty month gets none, unless they're all
+// empty, when the units would be lost.
 fn shares(units: Size, months: [Figure]) -> List<Size> {
   require not months.is_empty()
   claim result.size == months.size
   claim every at, dealt in result { dealt == dues.share_among(units, months, at) }
 
   sharing = months.count(figure => figure is not :empty(_))
+  if sharing == 0 {
+    return List.filled_by(months.size, at => share(units, months.size, at))
+  }
+
   var dealt = List.filled(months.size, Size(0)), served: Size = 0
   for at, figure in months {
     if figure is :empty(_) { continue }
@@ -37,7 +41,6 @@ fn shares(units: Size, months: [Figure]) -> List<Size> {
     served += 1
   }
 
-  if sharing == 0 { dealt[months.size - 1] = units }
   dealt
 }
 
@@ -131,9 +134,11 @@ pub fn latest(history: History, schedule: Schedule) -> Charge {
   claim result.earlier == dues.charged(months - 1, history, schedule)
   claim result.earlier + result.cost + result.adjustment == dues.charged(months, history, schedule)
 
-  // An empty month is never charged on an estimate, but on no units or on what the dials show.
+  // An empty month is never charged on an estimate, but on no units or on an even share of what the
+  // dials show.
   claim if history.figures[months - 1] is :empty(shown) {
-    result.units == 0 or shown == result.units
+    covered = months - dues.settled(months - 1, history)
+    result.units == 0 or (shown is some(units) and result.units == (units + covered - 1) / covered)
   }
 
   var tab = Tab { last_read: history.household.opened }

@@ -49,7 +49,9 @@ test "a reading in an empty month catches up the others, once" {
     == Charge { units: 21, basis: :read(1), earlier: 545_00, cost: 108_00, adjustment: 0 }
 }
 
-test "if the dial moved and every month was empty, the month of the reading is charged for it" {
+test "if the dial moved and every month was empty, they share its units, once" {
   expect charge_after([:empty(none), :empty(60)])
-    == Charge { units: 60, basis: :empty, earlier: 100_00, cost: 445_00, adjustment: 0 }
+    == Charge { units: 30, basis: :empty, earlier: 100_00, cost: 180_00, adjustment: 80_00 }
+  expect charge_after([:empty(none), :empty(60), :empty(21)])
+    == Charge { units: 21, basis: :empty, earlier: 360_00, cost: 108_00, adjustment: 0 }
 }

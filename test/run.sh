@@ -76,7 +76,7 @@ expect_exit 0 large.csv empty-round-* --print csv
 right=$(awk -F, '$5 == $2 * 240 && $7 == "empty"' out | wc -l)
 [ "$right" -eq 2000 ] || { echo "only $right of 2000 empty houses are right"; exit 1; }
 expect_exit 0 large.csv empty-round-* --tariff tariff.csv --payments payments.csv --print bills
-right=$(awk '$9 == "empty" && $3 == ($2 % 5 == 1 ? 2 * $2 : $2)' out | wc -l)
+right=$(awk '$9 == "empty" && $3 == $2 && $8 == ($2 > 20 ? ($2 - 20) * 8.25 * 240 : 0)' out | wc -l)
 [ "$right" -eq 2000 ] || { echo "only $right of 2000 empty houses' bills are right"; exit 1; }
 
 expect_exit 0 homes.csv पुस.txt --tariff lost.csv --payments broken.txt
