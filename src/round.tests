@@ -237,6 +237,16 @@ test "a house's remark isn't taken for a heading" {
   expect said("11 {remark}\n12 4521") == :seen(:reading(4521), false)
 }
 
+test "the everyday words बा and वटा don't end a ward" {
+  (line, outcome): (Str, Visit) = each(
+    ("१२ बा घरमा छैनन्", :garbled),
+    ("१२ ताला, २ वटा कुकुर", :locked),
+    ("१२ ताला, बा २ दिनमा आउने", :locked),
+  )
+  expect said(line) == outcome
+  expect parse("month 2083-09\nward 1\n{line}\n5 3060").strays.is_empty()
+}
+
 // The numbers of those lines, in ward 1, that mark house 12 empty.
 fn marks(lines: Str) -> List<Size> {
   round = parse("month 2083-09\nward 1\n{lines}")
