@@ -247,6 +247,17 @@ test "the everyday words बा and वटा don't end a ward" {
   expect parse("month 2083-09\nward 1\n{line}\n5 3060").strays.is_empty()
 }
 
+test "wherever they come, बा and वटा are plain words, and their neighbors may mean ward" (
+  before: Pieces,
+  after: Pieces,
+) {
+  (word, like) =
+    each(("बा", "dog"), ("वटा", "dog"), ("वा", "wrad"), ("बटा", "wrad"), ("बडा", "wrad"))
+  start = house_line(before)
+  end = after.map(piece => piece.typed).join(" ")
+  expect meaning("{start} {word} {end}") == meaning("{start} {like} {end}")
+}
+
 // The numbers of those lines, in ward 1, that mark house 12 empty.
 fn marks(lines: Str) -> List<Size> {
   round = parse("month 2083-09\nward 1\n{lines}")
