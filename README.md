@@ -84,6 +84,10 @@ so `7 replaced?` and `7 *replaced*` hold back the house's readings.
 **Put remarks after `#`.** Without it, `7 4530 at 10:30` passes for a report of a new meter, and holds
 back the house's readings until that line is corrected.
 
+A word that's near "ward" may be a mistyped heading, so it can leave out the lines below it, as far as the
+next heading. That's one that begins with `ward`, `wada`, `वडा` or `वार्ड`, or has the same first letter and
+is one slip away, taking `ब` for `व`. So `word`, `warm`, `वा` and `बडा` count, but `बा` and `वटा` never do.
+
 On a line with a word for confirmed or empty, a `no` after the house's number counts as `not`. So
 `7 1900 confirmed: no` and `7 empty: no` are garbled, but `house no. 7 1900 confirmed` confirms.
 

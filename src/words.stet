@@ -38,6 +38,7 @@ fn is_one_slip_from(typed: Str, meant: Str) -> Bool {
 // right, or "hard" and "yard" would count, though ब is often typed for व.
 pub fn may_mean_ward(found: Token) -> Bool {
   :word(typed) = found else return found is :keyword(:ward)
+  if typed is "बा" | "वटा" { return false }  // These are "father", and a word for counting things.
   word = typed.replace("ब", "व")
   ["ward", "wada", "वडा", "वार्ड"].any(
     meant => word.starts_with(meant)
