@@ -1222,6 +1222,30 @@ test "an empty month counts toward a rollover and later estimates, in bills as C
   })
 }
 
+test "unused columns are ignored in all three files, even with equal or blank names"
+    with scenarios {
+  with_sample(() => {
+    write_file(
+      "homes",
+      "ward,house,name,digits,max,opened,reading,phone,phone\n1,7,Sita,4,100,2083-06,1000,111,222\n",
+    )
+    write_file("kartik", "month 2083-07\nward 1\n7 1040\n")
+    write_file("prices", two_bands.replace("\n", ",,\n"))
+    write_file("paid", "receipt,month,ward,house,amount,note,Note\n1,2083-07,1,7,100,cash,late\n")
+    stdout = """
+      Bills for 2083-07, in rupees
+
+      ward  house  units  previous  charge  adjusted    paid     due  basis  name
+         1      7     40      0.00  260.00      0.00  100.00  160.00  read   Sita
+
+      Owed 160.00, in credit 0.00, paid this month 100.00
+
+      """
+    expect run_command("homes kartik --print bills --tariff prices --payments paid")
+      == CommandResult { stdout }
+  })
+}
+
 fn refused(message: Str) -> CommandResult {
   CommandResult { exit_code: 2, stderr: "meterbook: {message}\n" }
 }
