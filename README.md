@@ -49,7 +49,8 @@ code is 2 if the input can't be used or an option is given more than once, and 3
 
 ## The register
 
-A UTF-8 CSV file with a row for each household, **in walking order**. Other columns are ignored.
+A UTF-8 CSV file with a row for each household, **in walking order**. Other columns are ignored, even
+with equal or blank names, but a needed column that's given twice is refused.
 
     ward,house,name,digits,max,opened,reading
     3,7,सीता राई,4,100,2083-06,9880
@@ -169,9 +170,9 @@ A receipt is a whole number, and rows that agree in all five values count once. 
 the latest round is checked, but doesn't count yet. One before a house's first bill is an advance.
 
 Bills are refused, with exit code 2, if a month to be billed has no tariff, however old it is, or if a
-sum is too large to hold exactly. So are these, with their file and line: a missing column, a bad value,
-a tariff with two minimums or the same `above` twice, a payment for a house that isn't in the register,
-and a receipt whose rows disagree.
+sum is too large to hold exactly. So are these, with their file and line: a needed column that's missing
+or given twice, a bad value, a tariff with two minimums or the same `above` twice, a payment for a house
+that isn't in the register, and a receipt whose rows disagree.
 
 ## What's proved, and what's only tested
 

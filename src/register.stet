@@ -1,9 +1,8 @@
 // The cooperative's list of households: a CSV file whose rows are in walking order.
-import csv
 import ./account { Maximum }
 import ./dial { Digits, Meter }
 import ./month { Month }
-import ./sheet { cell, invalid, number }
+import ./sheet { Row, cell, invalid, number }
 
 // House numbers start again in each ward.
 pub data Address { ward: Size, house: Size }
@@ -17,7 +16,7 @@ pub data Household { address: Address, name: Text, maximum: Maximum, opened: Mon
 
 const columns: List<Text> = ["ward", "house", "name", "digits", "max", "opened", "reading"]
 
-fn household(row: csv.Reader) -> Household {
+fn household(row: Row) -> Household {
   address = Address { ward: number(row, "ward"), house: number(row, "house") }
   digits = Digits.of(number(row, "digits")) else fail invalid(row, "digits must be from 1 to 9")
   maximum = Maximum.of(number(row, "max")) else fail invalid(row, "max is too large for any dial")
