@@ -512,6 +512,46 @@ test "punctuation doesn't let a new meter pass for a rollover" with scenarios {
   })
 }
 
+test "the list quotes everyday remarks in Nepali, and says \"1 unit\"" with scenarios {
+  with_sample(() => {
+    rows = [
+      "1,7,Sita,4,100,2083-06,1000",
+      "1,2,Pemba,4,100,2083-06,2000",
+      "1,5,Hari,4,100,2083-06,3000",
+      "1,9,Maya,4,0,2083-06,4000",
+    ]
+    rounds = ["ward 1\n७ बा घरमा छैनन्\n२ ढोका बन्द, २ वटा कुकुर\n५ ३०६०\n9 4001"]
+    stdout = """
+      Use in 2083-07
+
+      ward  house  reading  use  total  max  basis      name
+         1      7             0      0  100  estimated  Sita
+         1      2             0      0  100  estimated  Pemba
+         1      5     3060   60     60  100  read       Hari
+         1      9             0      0    0  estimated  Maya
+
+      Visit again for 2083-07, in walking order
+
+      Ward 1
+        House 7, Sita
+          The line can't be made out.
+          Line 3: ७ बा घरमा छैनन्
+          Last read 1 month ago, at 1000. Expect 1000 to 1100.
+        House 2, Pemba
+          The door was locked.
+          Line 4: २ ढोका बन्द, २ वटा कुकुर
+          Last read 1 month ago, at 2000. Expect 2000 to 2100.
+        House 9, Maya
+          The use would be 1 unit, over the maximum. If that much was used, add "confirmed".
+          Line 6: 9 4001
+          Last read 1 month ago, at 4000. Expect 4000 to 4000.
+          It may be 4000, typed with one wrong digit.
+
+      """
+    expect run_village(rows, rounds, "both") == CommandResult { stdout }
+  })
+}
+
 test "unusable input gives a reason and no figures" with scenarios {
   (arguments, message) = each(
     ("register.csv lost", "lost: no such file or folder"),
