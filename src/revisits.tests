@@ -103,6 +103,12 @@ test "advice to confirm a number says how many units that would bill" (
   }
 }
 
+test "a doubted use is given in plain digits, and is plural unless it's one" (drawn: Position) {
+  used = each(1, 2, 1000, max(drawn, 1))
+  noun = if used == 1 { "unit" } else { "units" }
+  expect list_after(["1 replaced 9950 0 {used}"], maximum: 0).contains("be {used} {noun}, over")
+}
+
 test "a believed slip is suspected until the dial passes it, on either side of zero" (
   first: Step,
   second: Step,
