@@ -9,11 +9,13 @@ const replacement_form = "\"replaced OLD_FINAL NEW_START NEW_NOW\""
 
 // What confirming a doubted number would bill. The dial may well show that number and the bill
 // still be wrong, if the mistake was in an earlier round.
-fn use_if_confirmed(row: Statement) -> Size {
+fn use_if_confirmed(row: Statement) -> Text {
   :seen(sighting, _) = row.visit else panic("only a sighting is doubted")
   :believed(moved) = dial.judge(row.before.meter, sighting, row.before.allowance(), true)
     else panic("confirming settles this doubt")
-  moved.units
+
+  // with_noun would add commas, which no other figure has.
+  if moved.units == 1 { "1 unit" } else { "{moved.units} units" }
 }
 
 fn explanation(row: Statement, reason: Reason) -> Text {
@@ -29,12 +31,12 @@ fn explanation(row: Statement, reason: Reason) -> Text {
       "A different replacement was doubted in {doubted_in}. Correct that round."
     :doubted(:off_the_dial) => "A number has more digits than the dial."
     :doubted(:too_high) => {
-      "The use would be {use_if_confirmed(row)} units, over the maximum. "
+      "The use would be {use_if_confirmed(row)}, over the maximum. "
         + "If that much was used, add \"confirmed\"."
     }
     :doubted(:too_low) => "The number went down, and a rollover would be over the maximum."
     :doubted(:most_of_a_turn) => {
-      "A rollover would be {use_if_confirmed(row)} units, more than half the dial. "
+      "A rollover would be {use_if_confirmed(row)}, more than half the dial. "
         + "If it did go that far, add \"confirmed\"."
     }
   }
