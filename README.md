@@ -183,7 +183,7 @@ proofs don't rule out a crash. Proved, for any number of households, lines and m
 
 - **Lines.** Apart from blank lines and headings, each line either reaches its household, in the ward
   whose heading it's under, or is among the lines left out. No household gets another's line, and no
-  house is in the register twice.
+  house is in the register twice. That a line of punctuation is blank is only tested.
 - **Headings.** A ward is picked for a warning exactly when it has a household to bill and no heading in
   the round, unless the round has only its month, notes and blank lines. That the latest round is the
   one checked is only tested.
@@ -205,7 +205,9 @@ proofs don't rule out a crash. Proved, for any number of households, lines and m
   start from the last real one. The same number may be believed in a later month, as the sum of
   maximums grows.
 - **New meters.** If a report of a new meter reaches its house and isn't believed, no plain reading
-  counts until a replacement is believed.
+  counts until a replacement is believed. Once a well-formed replacement is doubted, no number counts
+  until one gives the same old end and new start, however many months that takes, and that one is judged
+  as usual. Recognizing a report, whatever marks are around it, is only tested.
 - **Repeats.** A well-formed replacement with the same old end and new start as the house's latest
   believed one counts in every way as a plain reading of its third number, however many months later.
 - **Visits.** The list has each household without a real reading once, in walking order, and no other.
@@ -236,7 +238,8 @@ totals, reading the command line, how main joins the parts, and the exit code.
 
 Three tests compare the whole command with simulated villages whose true use is known, two of them with
 empty houses and one with tariffs and payments. Another types generated rounds, and finds each line
-again in the output. Others lose headings in various ways, and compare repeats with plain readings. A
+again in the output. Others lose headings in various ways, compare repeats with plain readings, check
+meters that are replaced again and again against their true use, and try every punctuation mark. A
 script runs twenty years of 2,000 households, bills them with 480,000 payments, and does both again with
 every house marked empty. It checks the figures but not the time, which by hand is under a second a run.
 The program can only read the files it's given.

@@ -131,3 +131,42 @@ pub spec fn at_end_of(month: Int, household: Household, rounds: [Round]) -> Ledg
   typed = round_for(month, rounds) else return before
   before.after_round(household.address, typed)
 }
+
+// The well-formed replacement that a month's lines about the household come to. A repeat isn't one.
+pub spec fn replacement_in(month: Int, household: Household, rounds: [Round]) -> Replacement? {
+  typed = try round_for(month, rounds)
+  visit = at_end_of(month - 1, household, rounds).visit_to(household.address, typed)
+  if visit is :seen(:replacement(change), _) { change } else { none }
+}
+
+// Once a replacement is doubted, no dial is billed until a round gives the same old end and new
+// start, however many months that takes, and whatever else they say.
+pub proof fn doubt_holds_back_other_meters(
+  household: Household,
+  rounds: [Round],
+  awaited: DoubtedReplacement,
+  latest: Int,
+) {
+  spec first = awaited.month.count
+
+  require household.opened.count < first <= latest
+  require at_end_of(first - 1, household, rounds).doubted is none
+  require replacement_in(first, household, rounds) == awaited.change
+  require at_end_of(first, household, rounds).unread > 0
+  require every month in first + 1..=latest {
+    if replacement_in(month, household, rounds) is some(other) {
+      other.old_final != awaited.change.old_final or other.new_start != awaited.change.new_start
+    }
+  }
+
+  decreases latest
+
+  spec before = at_end_of(first - 1, household, rounds)
+  spec after = at_end_of(latest, household, rounds)
+  claim after.metered == before.metered and after.meter == before.meter
+  claim after.doubted == awaited and after.awaits_replacement
+
+  if latest > first {
+    doubt_holds_back_other_meters(household, rounds, awaited, latest - 1)
+  }
+}
