@@ -153,7 +153,13 @@ fn is_letter_or_digit(c: Char) -> Bool {
 }
 
 // Whether a line has no letter or digit, in any script, outside its comment.
-pub fn is_blank(line: Str) -> Bool { not chars_to_read(line).any(c => is_letter_or_digit(c)) }
+pub fn is_blank(line: Str) -> Bool {
+  for c in line.cut('#').0.chars {
+    if is_letter_or_digit(c) and not unicode.is_default_ignorable(c) { return false }
+  }
+
+  true
+}
 
 // Whether this is something like ? or *, which `tokens` takes for a letter. A vowel sign does
 // belong to its word, but a visarga is often typed for a colon.
