@@ -32,7 +32,14 @@ pub fn amount(row: Row, column: Str) -> Amount {
 }
 
 fn malformed(problem: csv.ParseError) -> Invalid {
-  Invalid { line: problem.line, message: "{problem.kind.message()}" }
+  // The only limit on a row's cells is the length of the heading.
+  kind: csv.ErrorKind = if problem.kind is :too_many_cells {
+    :wrong_cell_count
+  } else {
+    problem.kind
+  }
+
+  Invalid { line: problem.line, message: "{kind.message()}" }
 }
 
 // Passes on each row that isn't blank. The heading has to have each of `columns` once. It may have
@@ -49,8 +56,9 @@ pub fn each_row(text: Str, columns: [Text], handle: fn(Row) fails Invalid) {
     fail Invalid { line: reader.line, message: "there's no column called {missing}" }
   }
 
+  reader.max_cells = names.size
   while (reader.next() catch e { fail malformed(e) }) {
-    if reader.row.size != names.size {
+    if reader.row.size < names.size {
       fail malformed(csv.ParseError { line: reader.line, kind: :wrong_cell_count })
     }
 

@@ -37,7 +37,7 @@ test "unused columns change nothing, whatever they're called and wherever they a
 }
 
 test "a row needs one cell for each column, used or not" {
-  row = each("1,2", "1,2,3,4", "1,2,3,", ",")
+  row = each("1,2", "1,2,3,4", "1,2,3,", ",", "1,2,3,4\"")
   expect read("ward,house,note\n1,1,\"two\nlines\"\n\n{row}\n")
     == "5: {csv.ErrorKind.wrong_cell_count.message()}"
 }
