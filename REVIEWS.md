@@ -1,5 +1,7 @@
 # Reviews
 
+Each review describes the commit that it names. All six of the bugs below have since been mended.
+
 ## 2027-01-07, at 8d6b1f1
 
 **Tried,** on the built program:
