@@ -1,11 +1,5 @@
 # Notes
 
-## Open questions
-- **Should a refused replacement go on holding back readings once the doubted one is settled?** For now
-  it doesn't, since it may be just a slip of the first. But if it was a real second replacement, that
-  meter is compared with the one before, against rule 4. From 0030, four months of `7 replaced 60 0 110`,
-  `7 replaced 150 0 10`, `7 replaced 60 0 150` and `7 0160` bill 190 units, where the dials show 340.
-
 ## Rules that must always hold
 1. Once my meter is really read, my use since the last real reading totals exactly what the dials
    show, whatever was estimated between, and even if the meter was replaced.

@@ -257,9 +257,9 @@ Some slips can't be told from what was meant:
 - A report of a new meter that's garbled, or whose lines disagree, has no numbers to compare, so any
   believed replacement settles it. If that's really a second replacement, two meters are compared. So
   correct such a report in its own round.
-- A replacement that's refused while a different one is doubted isn't remembered. If it was real, and a
-  later round settles the first, its meter is as good as unreported. Correcting the first one's own round
-  avoids that.
+- A replacement that's refused while a different one is doubted isn't remembered, since the rounds can't
+  tell it from a slip. If it was real, and a later round settles the first, two meters are compared. The
+  cure is to correct the first replacement in its own round, which the list names.
 - A dial that goes all the way around between two real readings loses that turn.
 - If a ward's heading is missing, has the wrong number, or is part of a note or of the remark on a
   `locked` line, the lines below it go to the wrong ward. So they do if it begins with its number and
