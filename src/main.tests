@@ -221,6 +221,52 @@ test "a round for which nobody went needs no headings" with scenarios {
   })
 }
 
+test "a second maximum, a mistyped heading and the line under it are each named" with scenarios {
+  with_sample(() => {
+    rows = [
+      "1,7,Sita,4,100,2083-06,1000",
+      "1,2,Pemba,4,100,2083-06,2000",
+      "2,7,Maya,4,100,2083-06,1010",
+    ]
+    rounds = ["ward 1\n7 max 150\n7 max 50\n7 1120\nwrad 2\n2 2030\nward 2\n7 1035"]
+    stdout = """
+      Use in 2083-07
+
+      ward  house  reading  use  total  max  basis      name
+         1      7     1120  120    120  150  read       Sita
+         1      2             0      0  100  estimated  Pemba
+         2      7     1035   25     25  100  read       Maya
+
+      """
+    stderr = """
+      meterbook: round0:4: left out "7 max 50": an earlier line gives this house another maximum
+      meterbook: round0:6: left out "wrad 2": this is neither a heading nor a house's line
+      meterbook: round0:7: left out "2 2030": this needs a ward heading above it, and no line between that may be another
+
+      """
+    expect run_village(rows, rounds) == CommandResult { exit_code: 1, stdout, stderr }
+  })
+}
+
+test "an earlier round's lines are only counted, even if it's given last" with scenarios {
+  with_sample(() => {
+    write_file("homes", "ward,house,name,digits,max,opened,reading\n1,7,Sita,4,100,2083-06,1000\n")
+    write_file("mangsir", "२०८३ मंसिर\nवडा नं. १ तल्लो गाउँ\n७ १0७5\n")
+    write_file("kartik", "2083 Kartik\n1 ward\n7 1040\n70 1040\n")
+    stdout = """
+      Use in 2083-08
+
+      ward  house  reading  use  total  max  basis  name
+         1      7     1075   35     75  100  read   Sita
+
+      No meter needs another visit for 2083-08.
+
+      """
+    stderr = "meterbook: kartik: 1 line left out of this earlier round\n"
+    expect run_command("homes mangsir kartik") == CommandResult { stdout, stderr }
+  })
+}
+
 test "a replacement that's typed again is a plain reading, and agrees with one" with scenarios {
   with_sample(() => {
     rows = ["1,7,Sita", "1,8,Hari", "1,9,Maya"].map(house => "{house},4,100,2083-06,40")
@@ -293,6 +339,77 @@ test "only the same replacement settles one that was doubted" with scenarios {
   })
 }
 
+test "a replacement that's refused as different isn't remembered" with scenarios {
+  with_sample(() => {
+    rows = ["7,Sita", "2,Pemba"].map(house => "1,{house},4,100,2083-06,30")
+    rounds = [
+      "ward 1\n7 replaced 60 0 110 confirmed\n2 replaced 60 0 110",
+      "ward 1\n7 replaced 150 0 10\n2 replaced 150 0 10",
+      "ward 1\n7 locked\n2 replaced 60 0 150",
+      "ward 1\n7 0160\n2 0160",
+    ]
+
+    // Both used 340 units. Only Sita's first replacement was corrected in its own round.
+    stdout = """
+      Use in 2083-10
+
+      ward  house  reading  use  total  max  basis                         name
+         1      7     0160  100    340  100  read (150 less 50 estimated)  Sita
+         1      2     0160   10    190  100  read                          Pemba
+
+      """
+    expect run_village(rows, rounds) == CommandResult { stdout }
+  })
+}
+
+test "a replacement can roll over, change the dial's length and give a credit" with scenarios {
+  with_sample(() => {
+    rounds = ["ward 1\n7 9990", "ward 1\n7 locked", "ward 1\n7 replaced 2 0 3 digits 5 confirmed"]
+    stdout = """
+      Use in 2083-09
+
+      ward  house  reading  use  total  max  basis                                                 name
+         1      7    00003  -25     55  100  replaced, rollover, confirmed (15 less 40 estimated)  Sita
+
+      """
+    expect run_village(["1,7,Sita,4,100,2083-06,9950"], rounds) == CommandResult { stdout }
+  })
+}
+
+test "a new meter or three numbers hold back readings, and a new tenant doesn't" with scenarios {
+  with_sample(() => {
+    rows = ["7,Sita", "2,Pemba", "5,Hari"].map(house => "1,{house},4,100,2083-06,9950")
+    rounds = [
+      "ward 1\n7 locked, new meter\n2 locked, new tenant\n5 9960 0 20",
+      "ward 1\n7 0040\n2 0040\n5 0040",
+    ]
+    stdout = """
+      Use in 2083-08
+
+      ward  house  reading  use  total  max  basis      name
+         1      7             0      0  100  estimated  Sita
+         1      2     0040   90     90  100  rollover   Pemba
+         1      5             0      0  100  estimated  Hari
+
+      Visit again for 2083-08, in walking order
+
+      Ward 1
+        House 7, Sita
+          A new meter was reported. It needs one line: "replaced OLD_FINAL NEW_START NEW_NOW".
+          Line 3: 7 0040
+          The old meter was last read 2 months ago, at 9950.
+          If it wasn't replaced, correct the earlier round that says it was.
+        House 5, Hari
+          A new meter was reported. It needs one line: "replaced OLD_FINAL NEW_START NEW_NOW".
+          Line 5: 5 0040
+          The old meter was last read 2 months ago, at 9950.
+          If it wasn't replaced, correct the earlier round that says it was.
+
+      """
+    expect run_village(rows, rounds, "both") == CommandResult { stdout }
+  })
+}
+
 test "a new maximum doesn't reach back over locked months" with scenarios {
   with_sample(() => {
     rows = [
@@ -333,6 +450,48 @@ test "the range to expect adds up each month's own maximum" with scenarios {
       """
     expect run_village(["1,7,Sita,4,100,2083-06,9000"], rounds, "visits")
       == CommandResult { stdout }
+  })
+}
+
+test "the list gives each doubt its reason, its range and its hints" with scenarios {
+  with_sample(() => {
+    rows = [
+      "1,7,Sita,4,100,2083-06,9950",
+      "1,2,Pemba,4,100,2083-06,1000",
+      "1,5,Hari,4,100,2083-06,4520",
+      "1,9,Mill,4,20000,2083-06,6000",
+    ]
+    rounds = ["ward 1\n7 9940\n2 1020\n2 1030\n5 45511\n9 1001"]
+    stdout = """
+      Visit again for 2083-07, in walking order
+
+      Ward 1
+        House 7, Sita
+          The number went down, and a rollover would be over the maximum.
+          Line 3: 7 9940
+          Last read 1 month ago, at 9950. Expect 9950 to 0050.
+          It may be 9950, typed with one wrong digit.
+          If the dial does show this, the last reading may have been too high.
+        House 2, Pemba
+          The lines disagree. Delete the wrong one, or add "confirmed" to the right one.
+          Line 4: 2 1020
+          Line 5: 2 1030
+          Last read 1 month ago, at 1000. Expect 1000 to 1100.
+        House 5, Hari
+          A number has more digits than the dial.
+          Line 6: 5 45511
+          Last read 1 month ago, at 4520. Expect 4520 to 4620.
+          It may be 4551, typed with an extra digit.
+        House 9, Mill
+          A rollover would be 5001 units, more than half the dial. If it did go that far, add "confirmed".
+          Line 7: 9 1001
+          Last read 1 month ago, at 6000.
+          It may be 0101, typed with two digits swapped.
+          If it's a new meter, type "replaced OLD_FINAL NEW_START NEW_NOW".
+          If the dial does show this, the last reading may have been too high.
+
+      """
+    expect run_village(rows, rounds, "visits") == CommandResult { stdout }
   })
 }
 
@@ -558,6 +717,11 @@ test "unusable input gives a reason and no figures" with scenarios {
     ("2083-07.txt register.csv", "2083-07.txt:1: there's no column called ward"),
     ("register.csv two", "two:2: each month needs a file of its own"),
     ("{earlier} 2083-08.txt", "there are two rounds for 2083-08"),
+    (
+      "register.csv 2083-07.txt 2083-09.txt",
+      "there's no round for 2083-08. Give one for every month since the register's earliest "
+        + "opening reading. If nobody went, a file with just the month will do",
+    ),
   )
   with_sample(() => {
     write_file("two", "2083 Kartik\n2083 Mangsir\n")
