@@ -3,6 +3,7 @@ import ./account { Account, Use, Visit }
 import ./ledger { Ledger }
 import ./month { Month }
 import ./placing
+import ./precedence
 import ./register { Address, Household }
 import ./round { Line, Round, Stray }
 
@@ -103,7 +104,7 @@ fn statement(household: Household, edit account: Account, typed: Round) -> State
   }
 
   before = copy account
-  visit = round.combine(visits)
+  visit = precedence.combine(visits)
   use = account.close_month(typed.month, visit, is_empty: marks is not none)
   Statement { household, before, lines, visit, use, total: account.total }
 }

@@ -1,31 +1,26 @@
+import ./precedence
+
 // What these lines, in ward 1, say about house 12.
 pub fn said(lines: Str) -> Visit {
   round = parse("month 2083-09\nward 1\n{lines}")
-  entries = round.entries.get(Address { ward: 1, house: 12 }) else return combine([])
-  combine(entries.map(entry => entry.visit))
+  entries = round.entries.get(Address { ward: 1, house: 12 }) else return precedence.combine([])
+  precedence.combine(entries.map(entry => entry.visit))
 }
 
-test "several lines about one house come to the same thing in either order" {
-  (first, second, outcome): (Str, Str, Visit) = each(
-    ("12 locked", "12 4521", :seen(:reading(4521), false)),
-    ("12 4521", "१२ ४५२१", :seen(:reading(4521), false)),
-    ("12 4521", "12 4531", :conflicting),
-    ("12 4521", "12 4531?", :conflicting),
-    ("12 4521", "12 4531 confirmed", :seen(:reading(4531), true)),
-    ("12 4521 confirmed", "12 4531 confirmed", :conflicting),
-    ("12 replaced 4600 0 15", "12 15 confirmed", :garbled_replacement),
-    ("12 replaced", "12 replaced 4600 0 15 confirmed", meaning.replaced(true)),
-  )
-  expect said("{first}\n{second}") == outcome
-  expect said("{second}\n{first}") == outcome
+pub fn chars_where(is_wanted: fn(Char) -> Bool) -> List<Char> {
+  var found = List<Char>()
+  for code in 0..=0x1ffff {
+    if Char.of(u32(code)) is some(c) and is_wanted(c) { found.push(c) }
+  }
+
+  found
 }
 
-test "a line counts however many come before it" {
-  agreeing = "12 4521\n".repeat(each(2, 3, 50))
-  expect said(agreeing) == :seen(:reading(4521), false)
-  expect said("{agreeing}12 4531") == :conflicting
-  expect said("{agreeing}12 4531 confirmed") == :seen(:reading(4531), true)
-  expect said("{agreeing}12 replaced") == :garbled_replacement
+// The numbers of those lines, in ward 1, that mark house 12 empty.
+fn marks(lines: Str) -> List<Size> {
+  round = parse("month 2083-09\nward 1\n{lines}")
+  found = round.vacancies.get(Address { ward: 1, house: 12 }) else return []
+  found.map(line => line.number)
 }
 
 test "a house belongs to the ward whose heading it's under" {
@@ -45,15 +40,6 @@ test "a heading isn't lost in the line above, however that ends" {
 test "a heading may spell ward with an O" {
   round = parse("month 2083-09\nward 1\n{each("२ नं. ओडा", "ओडा नं. २", "2 oda")}\n1 10")
   expect round.entries.keys() == [Address { ward: 2, house: 1 }]
-}
-
-pub fn chars_where(is_wanted: fn(Char) -> Bool) -> List<Char> {
-  var found = List<Char>()
-  for code in 0..=0x1ffff {
-    if Char.of(u32(code)) is some(c) and is_wanted(c) { found.push(c) }
-  }
-
-  found
 }
 
 test "a note ends at any white space that isn't a space or a tab" {
@@ -100,13 +86,6 @@ test "a line with only words such as \"house\" is named, and doesn't end its war
 }
 
 expect parse("meter\nmonth 2083-09").strays.size == 1
-
-// The numbers of those lines, in ward 1, that mark house 12 empty.
-fn marks(lines: Str) -> List<Size> {
-  round = parse("month 2083-09\nward 1\n{lines}")
-  found = round.vacancies.get(Address { ward: 1, house: 12 }) else return []
-  found.map(line => line.number)
-}
 
 test "a line that marks a house empty doesn't compete with its others, or end the ward" {
   mark = each("12 empty", "१२ खाली", "१२ घर खाली # कतार", "House no. 12: EMPTY", "12 meter empty")
