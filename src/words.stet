@@ -19,30 +19,33 @@ table keyword(word: Str) -> Keyword? {
 }
 
 // Whether the words differ by at most one letter that's wrong, added, left out or swapped.
-fn is_one_slip_from(typed: Str, meant: Str) -> Bool {
-  var ours = typed.char_list(), theirs = meant.char_list()
-  for _ in 0..2 {
-    while not ours.is_empty() and ours.last() == theirs.last() {
-      _ = ours.pop()
-      _ = theirs.pop()
-    }
+fn is_one_slip_from(typed: [Char], meant: [Char]) -> Bool {
+  // Set aside the letters that both begin with and end with. What's left is the slip.
+  var ours = typed, theirs = meant
+  while not ours.is_empty() and ours.first() == theirs.first() {
+    ours = ours[1..]
+    theirs = theirs[1..]
+  }
 
-    ours.reverse()
-    theirs.reverse()
+  while not ours.is_empty() and ours.last() == theirs.last() {
+    ours = ours[..ours.size - 1]
+    theirs = theirs[..theirs.size - 1]
   }
 
   max(ours.size, theirs.size) <= 1 or (ours.size == 2 and ours.reversed() == theirs)
 }
+
+const ward_names: List<List<Char>> = ["ward", "wada", "वडा", "वार्ड"].map(name => name.char_list())
 
 // Whether this is the word for a ward, even with an ending or a slip. The first letter has to be
 // right, or "hard" and "yard" would count, though ब is often typed for व.
 pub fn may_mean_ward(found: Token) -> Bool {
   :word(typed) = found else return found is :keyword(:ward)
   if typed is "बा" | "वटा" { return false }  // These are "father", and a word for counting things.
-  word = typed.replace("ब", "व")
-  ["ward", "wada", "वडा", "वार्ड"].any(
-    meant => word.starts_with(meant)
-      or (word.char_list().first() == meant.char_list().first() and is_one_slip_from(word, meant))
+  word = typed.replace("ब", "व").char_list()
+  ward_names.any(
+    name => word.first_items(name.size) == name
+      or (word.first() == name.first() and is_one_slip_from(word, name))
   )
 }
 
