@@ -145,10 +145,10 @@ pub fn parse(text: Str) -> Round {
         ward = number
         round.wards.add(number)
       }
-      (:visit(house, said, is_doubtful), some(current)) => {
+      (:visit(house, said, ends_ward), some(current)) => {
         address = Address { ward: current, house }
         round.entries.get_or_insert(address, []).push(Entry { line, visit: said })
-        if is_doubtful { ward = none }
+        if ends_ward { ward = none }
       }
       (:maximum(house, maximum), some(current)) => {
         round.declare(Address { ward: current, house }, line, maximum)

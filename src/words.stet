@@ -136,36 +136,65 @@ fn token(chars: [Char]) -> Token {
   if keyword(word) is some(known) { :keyword(known) } else { :word(word) }
 }
 
-// Leaves out a comment after #, and the invisible marks that phone keyboards add.
+// Leaves out a note after #, and the invisible characters that phone keyboards add.
 fn chars_to_read(line: Str) -> List<Char> {
-  line.cut('#').0.char_list().filter(c => not unicode.is_default_ignorable(c))
+  var chars = line.cut('#').0.char_list()
+  chars.retain(c => not unicode.is_default_ignorable(c))
+  chars
 }
 
-const meter_names: List<Text> = [
-  "meter", "metre", "miter", "mitar", "dial", "new one", "मिटर", "मीटर",
-]
+const meter_names: List<Text> = ["meter", "metre", "miter", "mitar", "dial", "मिटर", "मीटर"]
 
-// A line's tokens can't say this, since they leave out "meter" as a filler.
-pub fn mentions_meter(line: Str) -> Bool {
-  text = key_of(chars_to_read(line))
-  meter_names.any(name => text.contains(name))
+// Whether a word has a name for the meter in it, as मिटरमा does, or completes "new one". `before`
+// is the line up to that word.
+fn names_meter(word: Str, before: [Char]) -> Bool {
+  if meter_names.any(name => word.contains(name)) { return true }
+  word.starts_with("one") and before.last() == ' ' and key_of(before.last_items(4)).ends_with("new")
 }
+
+// All that's needed to understand a line. Fillers aren't among its tokens, so the two things that
+// they can say are kept beside those.
+pub data Phrase {
+  tokens: List<Token> = [],
+  says_no: Bool = false,  // after a number, since before any it's short for "number"
+  mentions_meter: Bool = false,
+}
+
+fn split(chars: [Char]) -> Phrase {
+  var phrase = Phrase {}, has_number = false, end: Size = 0
+  for at in 0..chars.size {
+    kind = kind_at(chars, at)
+    if at + 1 < chars.size and kind_at(chars, at + 1) == kind { continue }
+    start = replace(edit end, at + 1)
+    if kind is :separator { continue }
+    found = token(chars[start..end])
+    if found is :number(_) { has_number = true }
+    if found is :word(word) {
+      if word == "no" and has_number { phrase.says_no = true }
+      if names_meter(word, chars[..start]) { phrase.mentions_meter = true }
+      if is_filler(word) { continue }
+    }
+
+    phrase.tokens.push(found)
+  }
+
+  phrase
+}
+
+pub fn tokens(text: Str) -> List<Token> { split(chars_to_read(text)).tokens }
 
 fn is_letter_or_digit(c: Char) -> Bool {
   unicode.is_letter(c) or unicode.category(c) is :decimal_number | :letter_number | :other_number
 }
 
-// Whether a line has no letter or digit, in any script, outside its comment.
-pub fn is_blank(line: Str) -> Bool {
-  for c in line.cut('#').0.chars {
-    if is_letter_or_digit(c) and not unicode.is_default_ignorable(c) { return false }
-  }
-
-  true
+// Returns none for a blank line, which has no letter or digit of any script outside its note.
+pub fn read(line: Str) -> Phrase? {
+  chars = chars_to_read(line)
+  if chars.any(c => is_letter_or_digit(c)) { split(chars) } else { none }
 }
 
-// Whether this is something like ? or *, which `tokens` takes for a letter. A vowel sign does
-// belong to its word, but a visarga is often typed for a colon.
+// Whether this is something like ? or *, which `read` takes for a letter. A vowel sign does belong
+// to its word, but a visarga is often typed for a colon.
 fn is_mark(c: Char) -> Bool {
   if is_separator(c) or is_letter_or_digit(c) { return false }
   c == 'ः' or unicode.category(c) is not :nonspacing_mark | :spacing_mark
@@ -177,36 +206,6 @@ pub fn without_marks(line: Str) -> Text? {
   if not chars.any(c => is_mark(c)) { return none }
   parts = chars.split_where(c => is_mark(c) or c.is_space())
   parts.filter(part => not part.is_empty()).map(part => key_of(part)).join(" ")
-}
-
-fn split(line: Str) -> List<Token> {
-  chars = chars_to_read(line)
-  var found = List<Token>(), start: Size = 0
-  for at in 0..chars.size {
-    kind = kind_at(chars, at)
-    if at + 1 < chars.size and kind_at(chars, at + 1) == kind { continue }
-    if kind is not :separator { found.push(token(chars[start..at + 1])) }
-    start = at + 1
-  }
-
-  found
-}
-
-// Whether a "no" may deny "confirmed" or "empty". Before the house's number, it means "number".
-fn has_denial(found: [Token]) -> Bool {
-  house_at = found.find_where(next => next is :number(_)) else return false
-  found.any(next => next is :keyword(:confirmed | :empty))
-    and found[house_at..].any(next => next is :word("no"))
-}
-
-// Leaves out fillers, apart from a "no" that's a denial. That comes last, since in its own place it
-// could hide a heading such as "ward no. 2".
-pub fn tokens(line: Str) -> List<Token> {
-  var found = split(line)
-  is_denied = has_denial(found)
-  found.retain(next => not (next is :word(word) and is_filler(word)))
-  if is_denied { found.push(:word("no")) }
-  found
 }
 
 // Reads text that's just one number.

@@ -49,6 +49,16 @@ test "keywords are found in any case and language, even with no space" {
   expect tokens(line) == [:keyword(:ward), :number(3)]
 }
 
+test "a phrase keeps what its fillers say" {
+  tokens: List<Token> = [:number(7), :keyword(:empty)]
+  expect read("house no. 7 empty # no meter") == Phrase { tokens }
+  expect read("7 empty: no") == Phrase { tokens, says_no: true }
+  expect read("7 meter empty") == Phrase { tokens, mentions_meter: true }
+}
+
+expect read(each("7 मिटरमा", "7 Metres", "7 NEW one"))?.mentions_meter == true
+expect read(each("7 new tenant", "7 new, one", "7 no one", "one"))?.mentions_meter == false
+
 test "what isn't a whole number stays a word" {
   expect tokens("4521.6") == [:word("4521.6")]
   expect tokens("45o1?") == [:number(45), :word("o"), :number(1), :word("?")]
