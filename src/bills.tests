@@ -1,9 +1,9 @@
+import ./fixtures { households_of, receipts_heading, tariff_heading }
 import ./round
 
 // Bills for 2083-09. Sita has used 30 units by then, Hari 10, and Maya has only just opened.
 fn village_bills(tariffs: Str, receipts: Str = "") -> List<Bill> {
-  households = register.parse("""
-    ward,house,name,digits,max,opened,reading
+  households = households_of("""
     1,1,Sita,4,100,2083-08,0
     1,2,Hari,4,100,2083-07,0
     1,3,Maya,4,100,2083-09,0
@@ -11,8 +11,8 @@ fn village_bills(tariffs: Str, receipts: Str = "") -> List<Bill> {
   rounds = ["month 2083-07", "month 2083-08", "month 2083-09\nward 1\n1 30\n2 10"]
   draw_up(
     book.archive(households, rounds.map(text => round.parse(text))),
-    tariff.parse("from,minimum,above,rate\n{tariffs}"),
-    payments.parse("receipt,month,ward,house,amount\n{receipts}", households),
+    tariff.parse(tariff_heading + tariffs),
+    payments.parse(receipts_heading + receipts, households),
   )
 }
 

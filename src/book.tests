@@ -1,6 +1,7 @@
+import ./fixtures { households_of }
+
 fn village() -> List<Household> {
-  register.parse("""
-    ward,house,name,digits,max,opened,reading
+  households_of("""
     2,1,Sita,4,100,2083-11,9950
     1,1,Ram,4,100,2083-11,100
     1,2,Maya,4,100,2083-12,0

@@ -1,10 +1,8 @@
-import ./register
-
-const two_bands = "from,minimum,above,rate\n2083-07,100,20,8\n2083-07,100,50,10.50\n"
+import ./fixtures { households_of, two_bands }
 
 // The charge for the last of these months, which begin in 2083-07.
 fn charge_after(figures: [Figure], tariffs: Str = two_bands) -> Charge {
-  households = register.parse("ward,house,name,digits,max,opened,reading\n1,1,A,4,100,2083-06,0")
+  households = households_of("1,1,A,4,100,2083-06,0")
   latest(History { household: households[0], figures }, tariff.parse(tariffs))
 }
 

@@ -1,5 +1,6 @@
 // These tests run the real main on a simulated machine.
 import server/scenarios { CommandResult, run_command, write_file }
+import ./fixtures { receipts_heading, register_heading, tariff_heading, two_bands }
 
 const sample: [(Str, [u8])] = embed "../sample/"
 const earlier = "register.csv 2083-07.txt 2083-08.txt"
@@ -95,7 +96,7 @@ test "each part can be printed alone" with scenarios {
 
 test "the CSV keeps a credit as a number, and doesn't let a name run as a formula" with scenarios {
   with_sample(() => {
-    write_file("one.csv", "ward,house,name,digits,max,opened,reading\n1,1,=Ram,4,50,2083-01,9950")
+    write_file("one.csv", "{register_heading}1,1,=Ram,4,50,2083-01,9950")
     write_file("a", "month 2083-02\nward 1\n1 9990")
     write_file("b", "month 2083-03")
     write_file("c", "month 2083-04\nward 1\n1 replaced 2 0 3 digits 5 confirmed")
@@ -133,7 +134,7 @@ test "a heading that's read as a house's line doesn't send readings to the wrong
 
 // Runs the command on these rows of a register, and on rounds for 2083-07 and the months after it.
 fn run_village(rows: [Str], rounds: [Str], print: Str = "use") -> CommandResult {
-  write_file("homes", "ward,house,name,digits,max,opened,reading\n{rows.join("\n")}")
+  write_file("homes", "{register_heading}{rows.join("\n")}")
   var command = "--print {print} homes"
   for at, lines in rounds {
     write_file("round{at}", "month {2083 + (at + 6) / 12}-{(at + 6) % 12 + 1}\n{lines}\n")
@@ -250,7 +251,7 @@ test "a second maximum, a mistyped heading and the line under it are each named"
 
 test "an earlier round's lines are only counted, even if it's given last" with scenarios {
   with_sample(() => {
-    write_file("homes", "ward,house,name,digits,max,opened,reading\n1,7,Sita,4,100,2083-06,1000\n")
+    write_file("homes", "{register_heading}1,7,Sita,4,100,2083-06,1000\n")
     write_file("mangsir", "२०८३ मंसिर\nवडा नं. १ तल्लो गाउँ\n७ १0७5\n")
     write_file("kartik", "2083 Kartik\n1 ward\n7 1040\n70 1040\n")
     stdout = """
@@ -644,7 +645,7 @@ test "punctuation doesn't let a new meter pass for a rollover" with scenarios {
   with_sample(() => {
     rows = ["7,Sita", "2,Pemba", "5,Hari"].map(house => "1,{house},4,100,2083-06,9950")
       + ["9,Maya", "4,Dhan", "6,Gopal"].map(house => "1,{house},4,100,2083-06,1000")
-    write_file("homes", "ward,house,name,digits,max,opened,reading\n{rows.join("\n")}")
+    write_file("homes", "{register_heading}{rows.join("\n")}")
     write_file(
       "kartik",
       "___\nmonth 2083-07\nward 1\n7 meter replaced!\n२ मिटर फेरियो|\n5 *replaced*\n— …\n"
@@ -808,8 +809,7 @@ test "at each true reading, the bills so far add up to what was really used" (
     var houses = [TrueHouse { dial: opening }, TrueHouse { dial: 9900 }], billed = [0, 0]
     write_file(
       "homes",
-      "ward,house,name,digits,max,opened,reading\n2,1,B,4,100,2082-12,9900\n"
-        + "1,1,A,4,100,2082-12,{opening}\n",
+      "{register_heading}2,1,B,4,100,2082-12,9900\n" + "1,1,A,4,100,2082-12,{opening}\n",
     )
 
     var command = "homes"
@@ -1007,7 +1007,7 @@ test "a busy village gets the figures and the visits that its true use calls for
     ]
 
     rows = houses.map(house => "{house.ward},{house.number},A,4,150,2083-{house.opened + 1},9800")
-    write_file("homes", "ward,house,name,digits,max,opened,reading\n{rows.join("\n")}")
+    write_file("homes", "{register_heading}{rows.join("\n")}")
     var files = ""
     for at, (first, second, third) in months {
       var text = "", figures = List<Text>(), to_visit = List<Text>()
@@ -1078,7 +1078,7 @@ test "each line is quoted under its own house, sets its maximum, or is named as 
     // Ward 2's house 2 isn't open yet, and there's no ward 3 or house 3.
     open = [(2, 1), (1, 2), (1, 1)]
     rows = open.map(((ward, house)) => "{ward},{house},A,4,9,2083-1,0\n").join("")
-    write_file("homes", "ward,house,name,digits,max,opened,reading\n{rows}2,2,A,4,9,2083-2,0")
+    write_file("homes", "{register_heading}{rows}2,2,A,4,9,2083-2,0")
     var text = "month 2083-2\n", ward = 0, headed = List<Int>(), left_out = List<Text>()
     var quoted = open.map(address => "House {address.1}, A"), maximums = [9, 9, 9]
     for at, (line, is_devanagari) in lines {
@@ -1145,7 +1145,7 @@ test "each ward with someone to bill is warned of just when its heading is lost,
 ) with scenarios {
   with_sample(() => {
     // Each ward has houses 1 to 3, so a heading that passes for a house's line isn't left out.
-    var homes = "ward,house,name,digits,max,opened,reading\n", text = "month 2083-3\n"
+    var homes: Text = register_heading, text = "month 2083-3\n"
     var expected = ""
     for at, heading in headings {
       ward = at + 1
@@ -1166,8 +1166,6 @@ test "each ward with someone to bill is warned of just when its heading is lost,
     expect outcome.exit_code == if outcome.stderr.is_empty() { 0 } else { 1 }
   })
 }
-
-const two_bands = "from,minimum,above,rate\n2083-07,100,20,8\n2083-07,100,50,10.50\n"
 
 fn run_bills(
   rows: [Str],
@@ -1314,7 +1312,6 @@ test "bills count each receipt once, carry advances and leave later payments for
   })
 }
 
-const receipts_heading = "receipt,month,ward,house,amount\n"
 const bills_heading = "\u{feff}ward,house,units,previous,charge,adjusted,paid,due,basis,name\r\n"
 
 test "bills as CSV have just the rows, and get the use table's warnings" with scenarios {
@@ -1429,10 +1426,8 @@ test "an empty month counts toward a rollover and later estimates, in bills as C
 test "unused columns are ignored in all three files, even with equal or blank names"
     with scenarios {
   with_sample(() => {
-    write_file(
-      "homes",
-      "ward,house,name,digits,max,opened,reading,phone,phone\n1,7,Sita,4,100,2083-06,1000,111,222\n",
-    )
+    heading = register_heading.replace("\n", ",phone,phone\n")
+    write_file("homes", "{heading}1,7,Sita,4,100,2083-06,1000,111,222\n")
     write_file("kartik", "month 2083-07\nward 1\n7 1040\n")
     write_file("prices", two_bands.replace("\n", ",,\n"))
     write_file("paid", "receipt,month,ward,house,amount,note,Note\n1,2083-07,1,7,100,cash,late\n")
@@ -1467,7 +1462,7 @@ test "a receipt or a tariff whose rows disagree is refused at the later one" wit
 test "a month with no tariff is refused, however old" with scenarios {
   with_sample(() => {
     rounds = ["ward 1\n1 1020", "ward 1\n1 1040", "ward 1\n1 1060"]
-    expect run_bills(two_wards[..1], rounds, "from,minimum,above,rate\n2083-09,100,20,8\n")
+    expect run_bills(two_wards[..1], rounds, "{tariff_heading}2083-09,100,20,8\n")
       == refused("no tariff for 2083-07")
   })
 }
@@ -1505,7 +1500,7 @@ test "an option that's given twice is refused, whatever is to be printed" with s
   with_sample(() => {
     write_file("a.csv", "{receipts_heading}1,2083-07,3,7,100\n")
     write_file("b.csv", "{receipts_heading}2,2083-07,3,7,60\n")
-    write_file("new.csv", "from,minimum,above,rate\n2083-07,200,20,9\n")
+    write_file("new.csv", "{tariff_heading}2083-07,200,20,9\n")
     outcome = run_command("{earlier} {options}")
     expect outcome.exit_code == 2 and outcome.stdout == ""
     expect outcome.stderr.contains("{repeated} was given twice")
@@ -1514,14 +1509,14 @@ test "an option that's given twice is refused, whatever is to be printed" with s
 
 // Runs bills for mills that each use 999,999,999 units a month, at the dearest tariff there can be.
 fn run_mills(mills: Size, months: Size, print: Str) -> CommandResult {
-  var homes = "ward,house,name,digits,max,opened,reading\n", first = "month 2083-1\nward 1\n"
+  var homes: Text = register_heading, first = "month 2083-1\nward 1\n"
   for house in 1..=mills {
     homes.add("1,{house},Mill,9,999999999,2082-12,0\n")
     first.add("{house} 999999999\n")
   }
 
   write_file("homes", homes)
-  write_file("prices", "from,minimum,above,rate\n2083-1,9999999.99,0,9999999.99")
+  write_file("prices", "{tariff_heading}2083-1,9999999.99,0,9999999.99")
   var command = "--print {print} --tariff prices homes"
   for month in 1..=months {
     write_file("round{month}", if month == 1 { first } else { "month 2083-{month}" })
@@ -1644,11 +1639,11 @@ test "each month's bills are what the true use, tariffs and payments call for" (
       if payment.is_typed_twice { receipts.add(in_devanagari(row)) }
     }
 
-    write_file("prices", "from,minimum,above,rate\n{prices}")
+    write_file("prices", "{tariff_heading}{prices}")
     write_file("receipts", "{receipts_heading}{receipts}")
     path: [(Int, Int); 3] = [(2, late), (3, 0), (1, 0)]
     homes = path.map(((number, opened)) => "1,{number},A,4,100,2083-{opened + 1},9950\n")
-    write_file("homes", "ward,house,name,digits,max,opened,reading\n{homes.join("")}")
+    write_file("homes", "{register_heading}{homes.join("")}")
     var houses = List.filled(3, BilledHouse {})
     var command = "--print bills --tariff prices --payments receipts homes"
     for at, month in months {

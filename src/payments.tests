@@ -1,8 +1,7 @@
-const heading = "receipt,month,ward,house,amount\n"
+import ./fixtures { complaint, households_of, receipts_heading }
 
 fn village() -> List<Household> {
-  register.parse("""
-    ward,house,name,digits,max,opened,reading
+  households_of("""
     1,1,Sita,4,100,2083-06,0
     1,2,Hari,4,100,2083-06,0
     2,1,Maya,4,100,2084-06,0
@@ -12,14 +11,8 @@ fn village() -> List<Household> {
 // What Sita has paid by the end of 2083-08.
 fn paid_by_sita(rows: Str) -> Paid {
   latest = month.parse("2083-08") else panic("that's a month")
-  houses = parse("{heading}{rows}", village()).by_house(latest)
+  houses = parse("{receipts_heading}{rows}", village()).by_house(latest)
   houses.get(Address { ward: 1, house: 1 }) else Paid {}
-}
-
-fn complaint(text: Str) -> Text {
-  households = village()
-  _ = parse(text, households) catch e { return "{e.line}: {e.message}" }
-  "none"
 }
 
 test "a house's payments are split at the latest month, and later ones don't count yet" {
@@ -47,14 +40,17 @@ test "a bad row is refused with its line, even if it doesn't count yet" {
     ("8,2099-01,1,1,-100", "amount must be rupees, with up to 7 digits and 2 decimals"),
     ("8,2099-01,2,2,100", "ward 2 house 2 isn't in the register"),
   )
-  expect complaint("{heading}7,2083-07,1,1,100\n{row}\n") == "3: {message}"
+  expect complaint(() => parse("{receipts_heading}7,2083-07,1,1,100\n{row}\n", village()))
+    == "3: {message}"
 }
 
 test "a receipt's rows have to agree in every value" {
   row = each("7,2083-08,1,1,100", "7,2083-07,2,1,100", "7,2083-07,1,2,100", "7,2083-07,1,1,100.01")
-  expect complaint("{heading}7,2083-07,1,1,100\n\n{row}\n")
+  expect complaint(() => parse("{receipts_heading}7,2083-07,1,1,100\n\n{row}\n", village()))
     == "4: receipt 7 disagrees with its earlier row"
 }
 
-expect complaint("receipt,month,ward,house\n") == "1: there's no column called amount"
+expect complaint(() => parse("receipt,month,ward,house\n", village()))
+  == "1: there's no column called amount"
+
 expect paid_by_sita("") == Paid {}

@@ -1,9 +1,4 @@
-const heading = "ward,house,name,digits,max,opened,reading\n"
-
-fn complaint(text: Str) -> Text {
-  _ = parse(text) catch e { return "{e.line}: {e.message}" }
-  "none"
-}
+import ./fixtures { complaint, register_heading }
 
 test "rows keep their order, whatever the script, the order of columns or the spacing" {
   households = parse(
@@ -29,9 +24,13 @@ test "a bad row is refused, with its line" {
     ("1,2,Ram,4,100,2083-06,10000", "reading has more than 4 digits"),
     ("१,०१,Ram,4,100,2083-06,0", "ward 1 house 1 is listed twice"),
   )
-  expect complaint("{heading}1,1,Sita,4,100,2083-06,9999\n{row}\n") == "3: {message}"
+  expect complaint(() => parse("{register_heading}1,1,Sita,4,100,2083-06,9999\n{row}\n"))
+    == "3: {message}"
 }
 
-expect complaint("") == "1: there's no column called ward"
-expect complaint("ward,house,name,digits,opened,reading\n") == "1: there's no column called max"
-expect complaint("{heading}1,2,Ram\n").starts_with("2: ")
+expect complaint(() => parse("")) == "1: there's no column called ward"
+
+expect complaint(() => parse("ward,house,name,digits,opened,reading\n"))
+  == "1: there's no column called max"
+
+expect complaint(() => parse("{register_heading}1,2,Ram\n")).starts_with("2: ")

@@ -1,12 +1,10 @@
-import ./register
+import ./fixtures { households_of }
 import ./report
 import ./round
 
-const heading = "ward,house,name,digits,max,opened,reading\n"
-
 // The page after these months' lines, for one four-digit meter that opened at 9950.
 fn page_after(months: [Str], maximum: Int = 100) -> Page {
-  households = register.parse("{heading}1,1,Ram,4,{maximum},2082-12,9950")
+  households = households_of("1,1,Ram,4,{maximum},2082-12,9950")
   var rounds = List<round.Round>()
   for at, lines in months {
     rounds.push(round.parse("month 2083-{at + 1}\nward 1\n{lines}"))
@@ -53,7 +51,7 @@ test "the expected range grows each month, and is left out when it would mislead
 test "the list follows the register when the path comes back to a ward" {
   rows = ["2,9", "1,5", "1,3", "2,1"].map(address => "{address},Ram,4,100,2082-12,0\n").join("")
   typed = round.parse("month 2083-1\nward 2\n1 locked\n9 locked\nward 1\n3 locked\n5 locked")
-  listed = list(book.latest_page(register.parse(heading + rows), [typed]))
+  listed = list(book.latest_page(households_of(rows), [typed]))
   expect listed.lines().filter(line => line.contains("Ward") or line.contains("House")).join("|")
     == "Ward 2|  House 9, Ram|Ward 1|  House 5, Ram|  House 3, Ram|Ward 2|  House 1, Ram"
 }

@@ -1,17 +1,11 @@
-const heading = "from,minimum,above,rate\n"
-const two_bands = "2083-07,100,20,8\n2083-07,100,50,10.50\n"
+import ./fixtures { complaint, tariff_heading, two_bands }
 
 fn named(text: Str) -> Month { month.parse(text) else panic("that's a month") }
-
-fn complaint(text: Str) -> Text {
-  _ = parse(text) catch e { return "{e.line}: {e.message}" }
-  "none"
-}
 
 test "a month costs the minimum, plus each unit at the rate of its band" {
   (units, paisa): (Size, Int) =
     each((0, 100_00), (20, 100_00), (21, 108_00), (50, 340_00), (51, 350_50), (60, 445_00))
-  expect parse("{heading}{two_bands}").price(named("2083-07"), units) == paisa
+  expect parse(two_bands).price(named("2083-07"), units) == paisa
 }
 
 test "a tariff lasts until the next, whatever the order or script of the rows" {
@@ -25,7 +19,7 @@ test "a tariff lasts until the next, whatever the order or script of the rows" {
   expect schedule.price(named(each("2084-01", "9999-12")), 1) == 1098_00
 }
 
-expect not parse(heading).covers(named("2083-07"))
+expect not parse(tariff_heading).covers(named("2083-07"))
 
 test "a bad row is refused with its line, and so is the later of two that clash" {
   (row, message) = each(
@@ -37,8 +31,8 @@ test "a bad row is refused with its line, and so is the later of two that clash"
     ("2083 Kartik,100,२०,9", "the tariff from 2083-07 has two rows above 20"),
     ("2083-07,100,20,8", "the tariff from 2083-07 has two rows above 20"),
   )
-  expect complaint("{heading}{two_bands}{row}\n") == "4: {message}"
+  expect complaint(() => parse("{two_bands}{row}\n")) == "4: {message}"
 }
 
-expect complaint("from,minimum,above\n") == "1: there's no column called rate"
-expect complaint("{heading}2083-07,100\n").starts_with("2: ")
+expect complaint(() => parse("from,minimum,above\n")) == "1: there's no column called rate"
+expect complaint(() => parse("{tariff_heading}2083-07,100\n")).starts_with("2: ")

@@ -14,7 +14,9 @@ expect_text() {
   grep -qF -- "$2" "$1" || { echo "expected '$2' in $1, but got: $(cat "$1")"; exit 1; }
 }
 
-printf 'ward,house,name,digits,max,opened,reading\n1,1,सीता,4,100,2083-08,9990\n' > homes.csv
+register_heading=ward,house,name,digits,max,opened,reading
+
+printf '%s\n' "$register_heading" '1,1,सीता,4,100,2083-08,9990' > homes.csv
 printf '२०८३ पुस\nवडा १\n१ ००१५\n' > पुस.txt
 expect_exit 0 homes.csv पुस.txt --print csv
 expect_text out '1,1,0015,25,25,100,rollover,सीता'
@@ -33,8 +35,8 @@ expect_text err 'broken.txt'
 
 # Each of 2,000 houses uses its number of units a month, on a dial that wraps. A fifth of the doors
 # are locked in each round but the last.
-awk 'BEGIN {
-  print "ward,house,name,digits,max,opened,reading" > "large.csv"
+awk -v heading="$register_heading" 'BEGIN {
+  print heading > "large.csv"
   for (ward = 1; ward <= 10; ward++) for (house = 1; house <= 200; house++)
     print ward "," house ",घर,4,200,2062-12,0" > "large.csv"
   for (month = 1; month <= 240; month++) {
