@@ -1,12 +1,17 @@
 // These tests run the real main on a simulated machine.
 import server/scenarios { CommandResult, run_command, write_file }
+import ./command/helpers { in_devanagari, no_heading, refused, run_bills, run_village }
 import ./fixtures { receipts_heading, register_heading, tariff_heading, two_bands }
 
 const sample: [(Str, [u8])] = embed "../sample/"
 const earlier = "register.csv 2083-07.txt 2083-08.txt"
 
-fn with_sample(scene: fn()) {
-  scenarios.run(main, autostart: false, () => {
+// Runs a scene on a machine that has the command, and no files.
+pub fn with_machine(scene: fn()) { scenarios.run(main, autostart: false, scene) }
+
+// Runs a scene on a machine that has the files of sample/ too.
+pub fn with_sample(scene: fn()) {
+  with_machine(() => {
     for (name, contents) in sample { write_file(name, contents) }
     scene()
   })
@@ -95,7 +100,7 @@ test "each part can be printed alone" with scenarios {
 }
 
 test "the CSV keeps a credit as a number, and doesn't let a name run as a formula" with scenarios {
-  with_sample(() => {
+  with_machine(() => {
     write_file("one.csv", "{register_heading}1,1,=Ram,4,50,2083-01,9950")
     write_file("a", "month 2083-02\nward 1\n1 9990")
     write_file("b", "month 2083-03")
@@ -132,31 +137,15 @@ test "a heading that's read as a house's line doesn't send readings to the wrong
   })
 }
 
-// Runs the command on these rows of a register, and on rounds for 2083-07 and the months after it.
-fn run_village(rows: [Str], rounds: [Str], print: Str = "use") -> CommandResult {
-  write_file("homes", "{register_heading}{rows.join("\n")}")
-  var command = "--print {print} homes"
-  for at, lines in rounds {
-    write_file("round{at}", "month {2083 + (at + 6) / 12}-{(at + 6) % 12 + 1}\n{lines}\n")
-    command.add(" round{at}")
-  }
-
-  run_command(command)
-}
-
 const two_wards: [Str] = [
   "1,1,Sita,4,100,2083-06,1000",
   "1,2,Hari,4,100,2083-06,2000",
   "2,1,Maya,4,100,2083-06,1030",
 ]
 
-fn no_heading(file: Str, ward: Int) -> Text {
-  "meterbook: {file}: no heading for ward {ward}, so its readings may have gone to another ward\n"
-}
-
 test "the treasurer is warned when a lost heading bills the wrong ward" with scenarios {
   heading = each("२ नं.", "2 vrd")
-  with_sample(() => {
+  with_machine(() => {
     stdout = """
       Use in 2083-07
 
@@ -173,7 +162,7 @@ test "the treasurer is warned when a lost heading bills the wrong ward" with sce
 
 test "the treasurer is warned of a heading that's a note, misnumbered or missing" with scenarios {
   heading = each("# ward 2", "ward 1", "")
-  with_sample(() => {
+  with_machine(() => {
     stdout = """
       Use in 2083-07
 
@@ -190,7 +179,7 @@ test "the treasurer is warned of a heading that's a note, misnumbered or missing
 
 test "a bare heading, a ward with nobody to bill and an earlier round need no warning"
     with scenarios {
-  with_sample(() => {
+  with_machine(() => {
     rounds = ["ward 1\n1 1020\n2 2040", "वडा २\nward 1\n1 1045\n2 2070"]
     stdout = """
       Use in 2083-08
@@ -207,7 +196,7 @@ test "a bare heading, a ward with nobody to bill and an earlier round need no wa
 }
 
 test "a round for which nobody went needs no headings" with scenarios {
-  with_sample(() => {
+  with_machine(() => {
     rounds = ["ward 1\n1 1020\n2 2040\nward 2\n1 1075", "\n# landslide, nobody went"]
     stdout = """
       Use in 2083-08
@@ -223,7 +212,7 @@ test "a round for which nobody went needs no headings" with scenarios {
 }
 
 test "a second maximum, a mistyped heading and the line under it are each named" with scenarios {
-  with_sample(() => {
+  with_machine(() => {
     rows = [
       "1,7,Sita,4,100,2083-06,1000",
       "1,2,Pemba,4,100,2083-06,2000",
@@ -250,7 +239,7 @@ test "a second maximum, a mistyped heading and the line under it are each named"
 }
 
 test "an earlier round's lines are only counted, even if it's given last" with scenarios {
-  with_sample(() => {
+  with_machine(() => {
     write_file("homes", "{register_heading}1,7,Sita,4,100,2083-06,1000\n")
     write_file("mangsir", "२०८३ मंसिर\nवडा नं. १ तल्लो गाउँ\n७ १0७5\n")
     write_file("kartik", "2083 Kartik\n1 ward\n7 1040\n70 1040\n")
@@ -269,7 +258,7 @@ test "an earlier round's lines are only counted, even if it's given last" with s
 }
 
 test "a replacement that's typed again is a plain reading, and agrees with one" with scenarios {
-  with_sample(() => {
+  with_machine(() => {
     rows = ["1,7,Sita", "1,8,Hari", "1,9,Maya"].map(house => "{house},4,100,2083-06,40")
     rounds = [
       "ward 1\n7 replaced 60 0 18\n8 replaced 60 0 18\n9 replaced 60 0 18",
@@ -289,7 +278,7 @@ test "a replacement that's typed again is a plain reading, and agrees with one" 
 }
 
 test "a repeat keeps \"confirmed\", ignores \"digits\" and holds nothing back" with scenarios {
-  with_sample(() => {
+  with_machine(() => {
     rows = ["1,7,Sita", "1,8,Hari"].map(house => "{house},4,100,2083-06,3120")
     rounds = [
       "ward 1\n7 replaced 3140 0 18\n8 replaced 3140 0 18",
@@ -309,7 +298,7 @@ test "a repeat keeps \"confirmed\", ignores \"digits\" and holds nothing back" w
 }
 
 test "only the same replacement settles one that was doubted" with scenarios {
-  with_sample(() => {
+  with_machine(() => {
     rows = ["7,Sita", "2,Pemba", "5,Hari", "9,Maya"].map(house => "1,{house},4,100,2083-06,30")
     rounds = [
       "ward 1\n7 replaced 0060 0 110\n2 replaced 0060 0 110\n5 meter replaced\n"
@@ -341,7 +330,7 @@ test "only the same replacement settles one that was doubted" with scenarios {
 }
 
 test "a replacement that's refused as different isn't remembered" with scenarios {
-  with_sample(() => {
+  with_machine(() => {
     rows = ["7,Sita", "2,Pemba"].map(house => "1,{house},4,100,2083-06,30")
     rounds = [
       "ward 1\n7 replaced 60 0 110 confirmed\n2 replaced 60 0 110",
@@ -364,7 +353,7 @@ test "a replacement that's refused as different isn't remembered" with scenarios
 }
 
 test "a replacement can roll over, change the dial's length and give a credit" with scenarios {
-  with_sample(() => {
+  with_machine(() => {
     rounds = ["ward 1\n7 9990", "ward 1\n7 locked", "ward 1\n7 replaced 2 0 3 digits 5 confirmed"]
     stdout = """
       Use in 2083-09
@@ -378,7 +367,7 @@ test "a replacement can roll over, change the dial's length and give a credit" w
 }
 
 test "a new meter or three numbers hold back readings, and a new tenant doesn't" with scenarios {
-  with_sample(() => {
+  with_machine(() => {
     rows = ["7,Sita", "2,Pemba", "5,Hari"].map(house => "1,{house},4,100,2083-06,9950")
     rounds = [
       "ward 1\n7 locked, new meter\n2 locked, new tenant\n5 9960 0 20",
@@ -412,7 +401,7 @@ test "a new meter or three numbers hold back readings, and a new tenant doesn't"
 }
 
 test "a new maximum doesn't reach back over locked months" with scenarios {
-  with_sample(() => {
+  with_machine(() => {
     rows = [
       "1,6,Pemba,4,100,2083-06,1000",
       "1,7,Sita,4,100,2083-06,9000",
@@ -437,7 +426,7 @@ test "a new maximum doesn't reach back over locked months" with scenarios {
 }
 
 test "the range to expect adds up each month's own maximum" with scenarios {
-  with_sample(() => {
+  with_machine(() => {
     rounds = ["ward 1\n7 locked", "ward 1\n7 max 300\n7 locked", "ward 1\n7 max 1000\n7 locked"]
     stdout = """
       Visit again for 2083-09, in walking order
@@ -455,7 +444,7 @@ test "the range to expect adds up each month's own maximum" with scenarios {
 }
 
 test "the list gives each doubt its reason, its range and its hints" with scenarios {
-  with_sample(() => {
+  with_machine(() => {
     rows = [
       "1,7,Sita,4,100,2083-06,9950",
       "1,2,Pemba,4,100,2083-06,1000",
@@ -505,7 +494,7 @@ const three_houses: [Str] = [
 const all_read = "ward 1\n7 1040\n2 2030\n5 3060"
 
 test "an empty house has no use, and is on the list to visit again" with scenarios {
-  with_sample(() => {
+  with_machine(() => {
     rounds = [all_read, "ward 1\n7 empty\n2 locked\n५ ताला\n५ घर खाली # कतार"]
     stdout = """
       Use in 2083-08
@@ -538,7 +527,7 @@ test "an empty house has no use, and is on the list to visit again" with scenari
 }
 
 test "an empty house's reading is judged as usual" with scenarios {
-  with_sample(() => {
+  with_machine(() => {
     rounds = [
       all_read,
       "ward 1\n7 empty\n2 2060\n5 empty",
@@ -571,7 +560,7 @@ test "an empty house's reading is judged as usual" with scenarios {
 }
 
 test "a house is empty for that round alone, and only by a line of its own" with scenarios {
-  with_sample(() => {
+  with_machine(() => {
     rounds = [
       all_read,
       "ward 1\n7 empty\n2 empty\n5 empty",
@@ -586,7 +575,7 @@ test "a house is empty for that round alone, and only by a line of its own" with
 }
 
 test "a line that marks an unknown house empty is named" with scenarios {
-  with_sample(() => {
+  with_machine(() => {
     rounds = [all_read, "ward 1\n7 empty\n9 empty\n2 2050\n5 3100"]
     stdout = """
       Use in 2083-08
@@ -604,7 +593,7 @@ test "a line that marks an unknown house empty is named" with scenarios {
 }
 
 test "a line that says no neither confirms a number nor marks a house empty" with scenarios {
-  with_sample(() => {
+  with_machine(() => {
     rows = ["7,Sita", "2,Pemba", "5,Hari", "9,Maya"].map(house => "1,{house},4,100,2083-06,1000")
     rounds = [
       "ward 1\n7 1040\n2 1040\n5 1040\n9 no. house 1040",
@@ -642,7 +631,7 @@ test "a line that says no neither confirms a number nor marks a house empty" wit
 }
 
 test "punctuation doesn't let a new meter pass for a rollover" with scenarios {
-  with_sample(() => {
+  with_machine(() => {
     rows = ["7,Sita", "2,Pemba", "5,Hari"].map(house => "1,{house},4,100,2083-06,9950")
       + ["9,Maya", "4,Dhan", "6,Gopal"].map(house => "1,{house},4,100,2083-06,1000")
     write_file("homes", "{register_heading}{rows.join("\n")}")
@@ -673,7 +662,7 @@ test "punctuation doesn't let a new meter pass for a rollover" with scenarios {
 }
 
 test "the list quotes everyday remarks in Nepali, and says \"1 unit\"" with scenarios {
-  with_sample(() => {
+  with_machine(() => {
     rows = [
       "1,7,Sita,4,100,2083-06,1000",
       "1,2,Pemba,4,100,2083-06,2000",
@@ -726,8 +715,7 @@ test "unusable input gives a reason and no figures" with scenarios {
   )
   with_sample(() => {
     write_file("two", "2083 Kartik\n2083 Mangsir\n")
-    expect run_command(arguments)
-      == CommandResult { exit_code: 2, stderr: "meterbook: {message}\n" }
+    expect run_command(arguments) == refused(message)
   })
 }
 
@@ -792,19 +780,11 @@ fn TrueHouse.live(edit self, month: HouseMonth) -> (Text, Bool) {
   ("1 replaced {old_final} {new_start} {@dial}", true)
 }
 
-fn in_devanagari(line: Str) -> Text {
-  var typed = line.replace("locked", "ताला").replace("replaced", "फेरियो").replace("ward", "वडा")
-  typed = typed.replace("confirmed", "पक्का").replace("digits", "अंक").replace("max", "सीमा")
-  typed = typed.replace("empty", "खाली")
-  for value, digit in "०१२३४५६७८९".char_list() { typed = typed.replace("{value}", "{digit}") }
-  typed
-}
-
 test "at each true reading, the bills so far add up to what was really used" (
   opening: Position,
   months: Months,
 ) with scenarios {
-  with_sample(() => {
+  with_machine(() => {
     // Both are house 1. The register walks ward 2 first, and the reader types ward 1 first.
     var houses = [TrueHouse { dial: opening }, TrueHouse { dial: 9900 }], billed = [0, 0]
     write_file(
@@ -998,7 +978,7 @@ test "a busy village gets the figures and the visits that its true use calls for
   opened: LateStart,
   months: BusyMonths,
 ) with scenarios {
-  with_sample(() => {
+  with_machine(() => {
     // The path leaves ward 2 and comes back, and the reader types it from the far end.
     var houses = [
       BusyHouse { ward: 2, number: 2, opened },
@@ -1074,7 +1054,7 @@ fn TypedLine.typed(self) -> Text {
 test "each line is quoted under its own house, sets its maximum, or is named as left out" (
   lines: TypedLines,
 ) with scenarios {
-  with_sample(() => {
+  with_machine(() => {
     // Ward 2's house 2 isn't open yet, and there's no ward 3 or house 3.
     open = [(2, 1), (1, 2), (1, 1)]
     rows = open.map(((ward, house)) => "{ward},{house},A,4,9,2083-1,0\n").join("")
@@ -1143,7 +1123,7 @@ test "each ward with someone to bill is warned of just when its heading is lost,
   are_open: [Bool; 3],
   is_latest_first: Bool,
 ) with scenarios {
-  with_sample(() => {
+  with_machine(() => {
     // Each ward has houses 1 to 3, so a heading that passes for a house's line isn't left out.
     var homes: Text = register_heading, text = "month 2083-3\n"
     var expected = ""
@@ -1167,25 +1147,8 @@ test "each ward with someone to bill is warned of just when its heading is lost,
   })
 }
 
-fn run_bills(
-  rows: [Str],
-  rounds: [Str],
-  tariffs: Str = two_bands,
-  receipts: Str? = none,
-  print: Str = "bills",
-) -> CommandResult {
-  write_file("tariff.csv", tariffs)
-  var options = "{print} --tariff tariff.csv"
-  if receipts is some(text) {
-    write_file("payments.csv", text)
-    options.add(" --payments payments.csv")
-  }
-
-  run_village(rows, rounds, options)
-}
-
 test "bills price each band, in walking order" with scenarios {
-  with_sample(() => {
+  with_machine(() => {
     rows = [
       "3,7,सीता राई,4,100,2083-06,9980",
       "3,2,Hari,4,100,2083-06,1000",
@@ -1214,7 +1177,7 @@ test "bills price each band, in walking order" with scenarios {
 }
 
 test "a real reading reprices the months that were estimated" with scenarios {
-  with_sample(() => {
+  with_machine(() => {
     rows = [
       "1,1,Sita,4,100,2083-06,1000",
       "1,2,Hari,4,100,2083-06,1000",
@@ -1243,7 +1206,7 @@ test "a real reading reprices the months that were estimated" with scenarios {
 }
 
 test "a rollover or a replacement is shared too, each month at its own tariff" with scenarios {
-  with_sample(() => {
+  with_machine(() => {
     rows = [
       "1,1,Sita,4,100,2083-06,9980",
       "1,2,Hari,4,100,2083-06,3000",
@@ -1278,7 +1241,7 @@ test "a rollover or a replacement is shared too, each month at its own tariff" w
 
 test "bills count each receipt once, carry advances and leave later payments for later"
     with scenarios {
-  with_sample(() => {
+  with_machine(() => {
     rows = [
       "1,1,Sita,4,100,2083-06,1000",
       "1,2,Hari,4,100,2083-06,1000",
@@ -1315,7 +1278,7 @@ test "bills count each receipt once, carry advances and leave later payments for
 const bills_heading = "\u{feff}ward,house,units,previous,charge,adjusted,paid,due,basis,name\r\n"
 
 test "bills as CSV have just the rows, and get the use table's warnings" with scenarios {
-  with_sample(() => {
+  with_machine(() => {
     rows = ["1,1,सीता राई,4,100,2083-06,1000", "2,1,Maya,4,100,2083-06,1000"]
     rounds = ["ward 1\n1 1020\nward 2\n1 1051", "ward 1\n1 1045"]
     receipts = "{receipts_heading}1,2083-08,2,1,350.50\n"
@@ -1327,7 +1290,7 @@ test "bills as CSV have just the rows, and get the use table's warnings" with sc
 }
 
 test "bills as CSV write a credit as the use's CSV does" with scenarios {
-  with_sample(() => {
+  with_machine(() => {
     receipts = "{receipts_heading}1,2083-06,1,1,100.5\n"
     expect run_bills(two_wards[..1], [""], two_bands, receipts, "bills-csv").stdout
       == bills_heading
@@ -1337,7 +1300,7 @@ test "bills as CSV write a credit as the use's CSV does" with scenarios {
 }
 
 test "an empty month's bill has no units, and charges the minimum" with scenarios {
-  with_sample(() => {
+  with_machine(() => {
     rounds = [all_read, "ward 1\n7 empty\n2 locked\n5 empty\n5 3060"]
     tariffs = "{two_bands}2083-08,120.00,20,9.00\n"
     stdout = """
@@ -1357,7 +1320,7 @@ test "an empty month's bill has no units, and charges the minimum" with scenario
 }
 
 test "a catch-up gives empty months no share" with scenarios {
-  with_sample(() => {
+  with_machine(() => {
     rounds = [
       all_read,
       "ward 1\n7 empty\n2 locked\n5 empty",
@@ -1381,7 +1344,7 @@ test "a catch-up gives empty months no share" with scenarios {
 }
 
 test "if every month that a reading covers was empty, they all share its units" with scenarios {
-  with_sample(() => {
+  with_machine(() => {
     rows = ["7,Sita", "2,Pemba", "5,Hari"].map(house => "1,{house},4,100,2083-06,1000")
     away = "ward 1\n7 empty\n2 empty\n5 empty"
     rounds = [
@@ -1409,7 +1372,7 @@ test "if every month that a reading covers was empty, they all share its units" 
 }
 
 test "an empty month counts toward a rollover and later estimates, in bills as CSV" with scenarios {
-  with_sample(() => {
+  with_machine(() => {
     rows = ["1,7,सीता राई,4,100,2083-06,9900", "1,2,Pemba,4,100,2083-06,2000"]
     rounds = [
       "ward 1\n7 9940\n2 2030",
@@ -1425,7 +1388,7 @@ test "an empty month counts toward a rollover and later estimates, in bills as C
 
 test "unused columns are ignored in all three files, even with equal or blank names"
     with scenarios {
-  with_sample(() => {
+  with_machine(() => {
     heading = register_heading.replace("\n", ",phone,phone\n")
     write_file("homes", "{heading}1,7,Sita,4,100,2083-06,1000,111,222\n")
     write_file("kartik", "month 2083-07\nward 1\n7 1040\n")
@@ -1445,12 +1408,8 @@ test "unused columns are ignored in all three files, even with equal or blank na
   })
 }
 
-fn refused(message: Str) -> CommandResult {
-  CommandResult { exit_code: 2, stderr: "meterbook: {message}\n" }
-}
-
 test "a receipt or a tariff whose rows disagree is refused at the later one" with scenarios {
-  with_sample(() => {
+  with_machine(() => {
     receipts = "{receipts_heading}7,2083-07,1,1,100\n7,2083-08,1,2,100\n"
     expect run_bills(two_wards[..2], ["ward 1\n1 1020\n2 2020"], two_bands, receipts)
       == refused("payments.csv:3: receipt 7 disagrees with its earlier row")
@@ -1460,7 +1419,7 @@ test "a receipt or a tariff whose rows disagree is refused at the later one" wit
 }
 
 test "a month with no tariff is refused, however old" with scenarios {
-  with_sample(() => {
+  with_machine(() => {
     rounds = ["ward 1\n1 1020", "ward 1\n1 1040", "ward 1\n1 1060"]
     expect run_bills(two_wards[..1], rounds, "{tariff_heading}2083-09,100,20,8\n")
       == refused("no tariff for 2083-07")
@@ -1527,7 +1486,7 @@ fn run_mills(mills: Size, months: Size, print: Str) -> CommandResult {
 }
 
 test "a huge sum is exact, or else refused" with scenarios {
-  with_sample(() => {
+  with_machine(() => {
     too_large = refused("a sum is too large to hold exactly")
     expect run_mills(1, 9, "bills").stdout.contains("Owed 89999999910000000.00,")
     expect run_mills(9, 1, "bills").stdout.contains("Owed 89999999910000000.00,")
@@ -1625,7 +1584,7 @@ test "each month's bills are what the true use, tariffs and payments call for" (
   paid: List<TruePayment>,
   late: LateStart,
 ) with scenarios {
-  with_sample(() => {
+  with_machine(() => {
     // Both files are complete from the start, and have their later rows first.
     var in_force = List<TrueTariff>(), prices = "", receipts = ""
     for at, month in months {
