@@ -726,293 +726,6 @@ test "the command needs a register and a round" with scenarios {
   })
 }
 
-// The model below knows what each household really used, and calls nothing of the program's.
-type TrueUse = Int where 0 <= it <= 100
-type Position = Int where 0 <= it < 10_000
-
-type Happening =
-  | read
-  | locked
-  | missed
-  | wild_slip
-  | swapped_meter(start: Position, is_reported_badly: Bool)
-
-data HouseMonth { used: TrueUse, happening: Happening, is_devanagari: Bool }
-
-// Few enough months that a slip of half the dial can never fit the maximum.
-type Months = List<(HouseMonth, HouseMonth)> where it.size <= 8
-
-data TrueHouse {
-  dial: Position,
-  used: Int = 0,
-  unreported_swap: (Position, Position)? = none,  // the old dial's end, and the new one's start
-  latest_swap: (Int, Int)? = none,
-}
-
-// Where a new meter starts. With both numbers of the swap before, it would pass for a repeat.
-fn distinct_start(old_final: Int, start: Int, before: (Int, Int)?) -> Int {
-  if before == (old_final, start) { (start - 1).abs() } else { start }
-}
-
-// Lives through a month. Returns what the reader types, and whether it's a true reading.
-fn TrueHouse.live(edit self, month: HouseMonth) -> (Text, Bool) {
-  for _ in 0..month.used {
-    @dial = if @dial == 9999 { 0 } else { @dial + 1 }
-  }
-
-  @used += month.used
-  match month.happening {
-    :locked => return ("1 locked", false)
-    :missed => return ("", false)
-    :wild_slip => return ("1 {(@dial + 5000) % 10_000}", false)
-    :swapped_meter(drawn, is_reported_badly) if @unreported_swap is none => {
-      start = Position(distinct_start(@dial, drawn, @latest_swap))
-      @latest_swap = (@dial, start)
-      @unreported_swap = (@dial, start)
-      @dial = start
-      if is_reported_badly { return ("1 replaced {start}", false) }
-    }
-    :swapped_meter(_, _) => return ("1 {@dial}", false)  // The reader forgets the earlier swap.
-    :read => {}
-  }
-
-  (old_final, new_start) = @unreported_swap.take() else return ("1 {@dial}", true)
-  ("1 replaced {old_final} {new_start} {@dial}", true)
-}
-
-test "at each true reading, the bills so far add up to what was really used" (
-  opening: Position,
-  months: Months,
-) with scenarios {
-  with_machine(() => {
-    // Both are house 1. The register walks ward 2 first, and the reader types ward 1 first.
-    var houses = [TrueHouse { dial: opening }, TrueHouse { dial: 9900 }], billed = [0, 0]
-    write_file(
-      "homes",
-      "{register_heading}2,1,B,4,100,2082-12,9900\n" + "1,1,A,4,100,2082-12,{opening}\n",
-    )
-
-    var command = "homes"
-    for at, (first, second) in months {
-      var text = "month 2083-{at + 1}\n", is_true = [false, false]
-      for index, month in [first, second] {
-        (line, is_reading) = houses[index].live(month)
-        is_true[index] = is_reading
-        text.add(
-          "ward {index + 1}\n{if month.is_devanagari { in_devanagari(line) } else { line }}\n"
-        )
-      }
-
-      write_file("round{at}", text)
-      command.add(" round{at}")
-      outcome = run_command(command)
-      expect outcome.exit_code == 0 and outcome.stderr == ""
-      lines = outcome.stdout.lines()
-      var to_visit = List<Text>()
-      for row, index in [1, 0] {
-        cells = lines[3 + row].words().list()
-        use = cells[if is_true[index] { 3 } else { 2 }].to_int() else panic("use is a number")
-        billed[index] += use
-        expect cells.has("estimated") == not is_true[index]
-        if is_true[index] {
-          expect billed[index] == houses[index].used
-        } else {
-          expect 0 <= use <= 100
-          to_visit.push("Ward {index + 1}")
-        }
-      }
-
-      expect lines.filter(line => line.starts_with("Ward")).join(",") == to_visit.join(",")
-    }
-  })
-}
-
-// In this busier village, households go over their maximums, change them, open late and go away,
-// and the reader types several lines about one house, and reuses old ones. It too calls nothing of
-// the program's. Eight months' use or maximum is well under half of the shortest dial.
-type HeavyUse = Int where 0 <= it <= 250
-type Limit = Int where 0 <= it <= 200
-type DialLength = Int where 4 <= it <= 6
-type ShortOfZero = Int where 0 <= it <= 300
-
-type Typing =
-  | once
-  | confirmed
-  | twice_after_locked
-  | slip_then_confirmed
-  | third_line_disagrees
-  | slip
-  | locked
-  | missed
-
-data Fitting { digits: DialLength, short_of_zero: ShortOfZero }
-
-data BusyMonth {
-  used: HeavyUse,
-  typing: Typing,
-  new_maximum: Limit?,
-  new_meter: Fitting?,
-  is_empty: Bool,
-  reuses_line: Bool,
-  is_reversed: Bool,
-  is_devanagari: Bool,
-}
-
-type BusyMonths = List<(BusyMonth, BusyMonth, BusyMonth)> where it.size <= 8
-type LateStart = Int where 0 <= it <= 3
-
-data BusyHouse {
-  ward: Int,
-  number: Int,
-  opened: Int = 0,  // how many rounds come before its first bill
-  maximum: Int = 150,
-  digits: Int = 4,
-  dial: Int = 9800,
-  used: Int = 0,
-  billed: Int = 0,
-  average: Int = 0,
-  billed_swap: (Int, Int)? = none,
-
-  // These are since its last real reading. `swap` is the old dial's end and the new one's start.
-  months: Int = 0,
-  declared: Int = 0,
-  unsettled: Int = 0,
-  has_wrapped: Bool = false,
-  swap: (Int, Int)? = none,
-}
-
-fn BusyHouse.run_meter(edit self, units: Int) {
-  @used += units
-  @unsettled += units
-  @dial += units
-  if @dial >= 10.pow(@digits) {
-    @dial -= 10.pow(@digits)
-    @has_wrapped = true
-  }
-}
-
-// Lives through a month, and returns what the reader types after the house's number.
-fn BusyHouse.live(edit self, month: BusyMonth) -> List<Text> {
-  @months += 1
-  @run_meter(month.used / 2)
-  if month.new_meter is some(fitted) and @swap is none {
-    size = 10.pow(fitted.digits)
-    start = distinct_start(@dial, (-fitted.short_of_zero).floor_mod(size), @billed_swap)
-    @swap = (@dial, start)
-    @dial = start
-    @digits = fitted.digits
-  }
-
-  @run_meter(month.used - month.used / 2)
-  typed_swap = if @swap is none and month.reuses_line { @billed_swap } else { @swap }
-  truth: Text = match typed_swap {
-    some((old_final, new_start)) => "replaced {old_final} {new_start} {@dial} digits {@digits}"
-    none => "{@dial}"
-  }
-
-  slip = "{(@dial + 5000) % 10.pow(@digits)}"
-  var lines: List<Text> = match month.typing {
-    :once => [truth]
-    :confirmed => ["{truth} confirmed"]
-    :twice_after_locked => ["locked", truth, truth]
-    :slip_then_confirmed => [slip, slip, "{truth} confirmed"]
-    :third_line_disagrees => [truth, truth, "{@dial + 1}"]
-    :slip => [slip]
-    :locked => ["locked"]
-    :missed => []
-  }
-
-  // Nothing could tell a new meter that's never reported from a slip.
-  is_new = month.new_meter is not none and @swap is not none
-  if is_new and month.typing is :slip | :locked | :missed { lines.push("replaced") }
-  if month.new_maximum is some(maximum) {
-    @maximum = maximum
-    lines.push("max {maximum}")
-  }
-
-  if month.is_empty { lines.push("empty") }
-  if month.is_reversed { lines.reversed() } else { lines }
-}
-
-// Bills the month, and returns its row as far as the maximum, and whether the reading is real.
-fn BusyHouse.bill(edit self, month: BusyMonth) -> (Text, Bool) {
-  @declared += @maximum
-  fits = @unsettled <= @declared
-  is_real = match month.typing {
-    :once | :twice_after_locked => fits
-    :confirmed | :slip_then_confirmed => fits or not @has_wrapped
-    :third_line_disagrees | :slip | :locked | :missed => false
-  }
-
-  (estimate, basis): (Int, Str) = if month.is_empty {
-    (0, "empty")
-  } else {
-    (min(@average, @maximum), "estimated")
-  }
-
-  use = if is_real { @used - @billed } else { estimate }
-  @billed += use
-  if not is_real {
-    return ("{@ward} {@number} {use} {@billed} {@maximum} {basis}", false)
-  }
-
-  average = @unsettled / @months
-  @billed_swap = @swap else @billed_swap
-  @declared = 0
-  self = BusyHouse { ..self, average, months: 0, unsettled: 0, has_wrapped: false, swap: none }
-  ("{@ward} {@number} {@dial.zero_pad(@digits)} {use} {@used} {@maximum}", true)
-}
-
-// Each house on the list to visit again, as in "Ward 2 House 1".
-fn listed_houses(output: Str) -> List<Text> {
-  var ward = "", listed = List<Text>()
-  for line in output.lines() {
-    if line.starts_with("Ward") { ward = line }
-    if line.starts_with("  House") { listed.push("{ward} {line.trim().cut(',').0}") }
-  }
-
-  listed
-}
-
-test "a busy village gets the figures and the visits that its true use calls for" (
-  opened: LateStart,
-  months: BusyMonths,
-) with scenarios {
-  with_machine(() => {
-    // The path leaves ward 2 and comes back, and the reader types it from the far end.
-    var houses = [
-      BusyHouse { ward: 2, number: 2, opened },
-      BusyHouse { ward: 1, number: 1 },
-      BusyHouse { ward: 2, number: 1 },
-    ]
-
-    rows = houses.map(house => "{house.ward},{house.number},A,4,150,2083-{house.opened + 1},9800")
-    write_file("homes", "{register_heading}{rows.join("\n")}")
-    var files = ""
-    for at, (first, second, third) in months {
-      var text = "", figures = List<Text>(), to_visit = List<Text>()
-      for index, month in [first, second, third] {
-        edit house = houses[index]
-        if at < house.opened { continue }
-        typed = house.live(month).map(line => "{house.number} {line}\n").join("")
-        section = "ward {house.ward}\n{typed}"
-        text = if month.is_devanagari { in_devanagari(section) + text } else { section + text }
-        (row, is_real) = house.bill(month)
-        figures.push(row)
-        if not is_real { to_visit.push("Ward {house.ward} House {house.number}") }
-      }
-
-      write_file("round{at}", "month 2083-{at + 2}\n{text}")
-      files = if first.is_reversed { " round{at}{files}" } else { "{files} round{at}" }
-      outcome = run_command("homes{files}")
-      expect outcome.exit_code == 0 and outcome.stderr == ""
-      table = outcome.stdout.split_text("\n\n").get(1) else panic("the table follows its title")
-      expect table.lines()[1..].map(row => row.words().list()[..6].join(" ")) == figures
-      expect listed_houses(outcome.stdout) == to_visit
-    }
-  })
-}
-
 type Small = Int where 1 <= it <= 3
 type BadHeading = word_first | number_first | two_numbers
 
@@ -1494,149 +1207,5 @@ test "a huge sum is exact, or else refused" with scenarios {
     expect run_mills(1, 10, "bills-csv") == too_large
     expect run_mills(10, 1, "bills") == too_large
     expect run_mills(10, 1, "bills-csv").exit_code == 0
-  })
-}
-
-// This model of bills deals units out one at a time, and prices every month afresh. It calls
-// nothing of the program's. Its months are numbered within 2083, and its money is in paisa.
-type Paisa = Int where 0 <= it <= 999_999_999
-type MonthNumber = Int where 1 <= it <= 10
-type FewBands = List<(TrueUse, Paisa)> where 1 <= it.size <= 4
-
-data TrueTariff { minimum: Paisa, bands: FewBands }
-data TruePayment { month: MonthNumber, house: Small, paisa: Paisa, is_typed_twice: Bool }
-
-// What each of three houses used, and whether its meter was read. The third is never marked empty.
-data BilledMonth { houses: [(TrueUse, Bool); 3], are_empty: [Bool; 2], new_tariff: TrueTariff? }
-
-type BilledMonths = List<BilledMonth> where 1 <= it.size <= 8
-
-fn as_rupees(paisa: Int) -> Text {
-  "{if paisa < 0 { "-" } else { "" }}{paisa.abs() / 100}.{(paisa.abs() % 100).zero_pad(2)}"
-}
-
-fn TrueTariff.rows(self, month: Int) -> Text {
-  Map.of_pairs(@bands)
-    .map((above, rate) => "2083-{month},{as_rupees(@minimum)},{above},{as_rupees(rate)}\n")
-    .join("")
-}
-
-fn TrueTariff.cost(self, units: Int) -> Int {
-  rates = Map.of_pairs(@bands)
-  var cost: Int = @minimum, rate = 0
-  for used in 0..units {
-    if TrueUse.of(used) is some(above) { rate = rates.get(above) else rate }
-    cost += rate
-  }
-
-  cost
-}
-
-data BilledHouse {
-  units: List<Int> = [],  // what each month is now charged on
-  tariffs: List<TrueTariff> = [],
-  dial: Int = 0,
-  last_reading: Int = 0,
-  unread: Int = 0,
-  occupied: List<Int> = [],  // the unread months that weren't empty, latest first
-  average: Int = 0,
-}
-
-fn BilledHouse.cost(self, months: Int) -> Int {
-  var cost = 0
-  for at in 0..months { cost += @tariffs[at].cost(@units[at]) }
-  cost
-}
-
-// Lives through a month, and returns its bill's basis.
-fn BilledHouse.live(
-  edit self,
-  used: Int,
-  is_read: Bool,
-  is_empty: Bool,
-  in_force: TrueTariff,
-) -> Text {
-  @dial += used
-  @unread += 1
-  @tariffs.push(in_force)
-  latest = @units.size
-  @units.push(if is_empty { 0 } else { @average })
-  if not is_empty { @occupied.insert(0, latest) }
-  if not is_read {
-    return if is_empty { "empty" } else { "estimated" }
-  }
-
-  months = replace(edit @unread, 0)
-  shown = @dial - @last_reading
-  @last_reading = @dial
-  @average = shown / months
-  for back in 0..months { @units[latest - back] = 0 }
-  if @occupied.is_empty() { @occupied = List.filled_by(months, back => latest - back) }
-  for unit in 0..shown { @units[@occupied[unit % @occupied.size]] += 1 }
-  @occupied.clear()
-  if is_empty { return "empty" }
-  if months == 1 { "read" } else { "read over {months} months" }
-}
-
-test "each month's bills are what the true use, tariffs and payments call for" (
-  first_tariff: TrueTariff,
-  months: BilledMonths,
-  paid: List<TruePayment>,
-  late: LateStart,
-) with scenarios {
-  with_machine(() => {
-    // Both files are complete from the start, and have their later rows first.
-    var in_force = List<TrueTariff>(), prices = "", receipts = ""
-    for at, month in months {
-      in_force.push(month.new_tariff else in_force.last() else first_tariff)
-      if at == 0 or month.new_tariff is not none { prices = in_force[at].rows(at + 2) + prices }
-    }
-
-    for number, payment in paid {
-      row = "{number},2083-{payment.month},1,{payment.house},{as_rupees(payment.paisa)}\n"
-      receipts = row + receipts
-      if payment.is_typed_twice { receipts.add(in_devanagari(row)) }
-    }
-
-    write_file("prices", "{tariff_heading}{prices}")
-    write_file("receipts", "{receipts_heading}{receipts}")
-    path: [(Int, Int); 3] = [(2, late), (3, 0), (1, 0)]
-    homes = path.map(((number, opened)) => "1,{number},A,4,100,2083-{opened + 1},9950\n")
-    write_file("homes", "{register_heading}{homes.join("")}")
-    var houses = List.filled(3, BilledHouse {})
-    var command = "--print bills --tariff prices --payments receipts homes"
-    for at, month in months {
-      var text = "month 2083-{at + 2}\nward 1\n", rows = List<Text>()
-      var owed = 0, in_credit = 0, taken = 0
-      for index, (number, opened) in path {
-        if at < opened { continue }
-        edit house = houses[index]
-        (used, is_read) = month.houses[index]
-        before = house.cost(at - opened)
-        is_empty = month.are_empty.get(index) == true
-        basis = house.live(used, is_read, is_empty, in_force[at])
-        if is_empty { text.add("{number} empty\n") }
-        if is_read { text.add("{number} {(9950 + house.dial) % 10_000}\n") }
-        own = paid.filter(payment => payment.house == number)
-        paid_before = own.filter(payment => payment.month < at + 2).sum(payment => payment.paisa)
-        paid_now = own.filter(payment => payment.month == at + 2).sum(payment => payment.paisa)
-        units = house.units[at - opened]
-        adjusted = house.cost(at - opened) - before
-        due = house.cost(at - opened + 1) - paid_before - paid_now
-        sums = [before - paid_before, in_force[at].cost(units), adjusted, paid_now, due]
-        rows.push("1 {number} {units} {sums.map(sum => as_rupees(sum)).join(" ")} {basis} A")
-        if due > 0 { owed += due } else { in_credit -= due }
-        taken += paid_now
-      }
-
-      write_file("round{at}", text)
-      command.add(" round{at}")
-      outcome = run_command(command)
-      expect outcome.exit_code == 0 and outcome.stderr == ""
-      closing = "Owed {as_rupees(owed)}, in credit {as_rupees(in_credit)}, "
-        + "paid this month {as_rupees(taken)}"
-      expect outcome.stdout.lines()[3..].map(line => line.words().list().join(" "))
-        == rows + ["", closing]
-    }
   })
 }

@@ -51,3 +51,8 @@ pub fn in_devanagari(line: Str) -> Text {
   for value, digit in "०१२३४५६७८९".char_list() { typed = typed.replace("{value}", "{digit}") }
   typed
 }
+
+// Where a new meter starts. With both numbers of the swap before, it would pass for a repeat.
+pub fn distinct_start(old_final: Int, start: Int, before: (Int, Int)?) -> Int {
+  if before == (old_final, start) { (start - 1).abs() } else { start }
+}
