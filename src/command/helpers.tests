@@ -56,3 +56,9 @@ pub fn in_devanagari(line: Str) -> Text {
 pub fn distinct_start(old_final: Int, start: Int, before: (Int, Int)?) -> Int {
   if before == (old_final, start) { (start - 1).abs() } else { start }
 }
+
+pub const two_wards: [Str] = [
+  "1,1,Sita,4,100,2083-06,1000",
+  "1,2,Hari,4,100,2083-06,2000",
+  "2,1,Maya,4,100,2083-06,1030",
+]
