@@ -62,3 +62,6 @@ pub const two_wards: [Str] = [
   "1,2,Hari,4,100,2083-06,2000",
   "2,1,Maya,4,100,2083-06,1030",
 ]
+
+pub const bills_heading =
+  "\u{feff}ward,house,units,previous,charge,adjusted,paid,due,basis,name\r\n"
