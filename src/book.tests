@@ -14,6 +14,28 @@ fn figures(rounds: [Str]) -> Text {
   page.statements.map(row => "{row.household.name} {row.use.units}/{row.total}").join(", ")
 }
 
+// Sita's use and total after these months' lines.
+fn sita_after(months: [Str]) -> Text {
+  var rounds: List<Round> = [round.parse("month 2083-12\nward 2\n1 9950")]
+  for at, lines in months {
+    rounds.push(round.parse("month 2084-{at + 1}\nward 2\n{lines}"))
+  }
+
+  row = latest_page(village(), rounds).statements[0]
+  "{row.use.units}/{row.total}"
+}
+
+// The page after these months' lines, for one four-digit meter that opened at 9950.
+pub fn page_after(months: [Str], maximum: Int = 100) -> Page {
+  households = households_of("1,1,Ram,4,{maximum},2082-12,9950")
+  var rounds = List<Round>()
+  for at, lines in months {
+    rounds.push(round.parse("month 2083-{at + 1}\nward 1\n{lines}"))
+  }
+
+  latest_page(households, rounds)
+}
+
 const chait = "month 2083-12\nward 1\n1 130\nward 2\n1 9990"
 const baisakh = "month 2084-01\nward 1\n2 7\n1 locked\nward 2\n1 25"
 
@@ -37,17 +59,6 @@ test "a remark with \"new\" in it doesn't keep the next real reading from counti
 test "a new meter isn't taken for a rollover because the old one was said to have stopped" {
   report = "month 2083-12\nward 2\n१ मिटर बन्द, बदलियो ९९५० ० १८"
   expect figures([report, baisakh]).starts_with("Sita 0/0")
-}
-
-// Sita's use and total after these months' lines.
-fn sita_after(months: [Str]) -> Text {
-  var rounds: List<Round> = [round.parse("month 2083-12\nward 2\n1 9950")]
-  for at, lines in months {
-    rounds.push(round.parse("month 2084-{at + 1}\nward 2\n{lines}"))
-  }
-
-  row = latest_page(village(), rounds).statements[0]
-  "{row.use.units}/{row.total}"
 }
 
 const fitted = "1 replaced 9960 0 18"
@@ -80,6 +91,43 @@ test "a real second replacement with the same two numbers passes for a repeat" {
 test "a garbled line isn't taken for a repeat, so it holds back later readings" {
   line = each("1 9960 0 30", "1 replaced 9960 0", "1 replaced 9960 0 72057594037927937")
   expect sita_after([fitted, line, "1 40"]) == "28/84"
+}
+
+test "any believed replacement settles a report that's garbled, or whose lines disagree" {
+  unclear = each(
+    "1 replaced 9960 0 20.5",
+    "1 replaced 9960 0 20 digits 0",
+    "1 replaced 9960 0 500\n1 replaced 9960 0 501",
+  )
+  expect page_after([unclear, "1 replaced 9970 1 31"]).statements[0].total == 50
+}
+
+type Units = Int where 0 <= it <= 150
+
+// What's used on the meter that starts the month, and on a new one if it's replaced.
+data TrueMonth { used: Units, used_on_new: Units?, is_confirmed: Bool }
+
+type TrueMonths = List<TrueMonth> where it.size <= 8
+
+test "however often a meter is replaced, a real reading totals what was really used" (
+  months: TrueMonths,
+) {
+  var shows = 9950, used = 0, typed = List<Text>()
+  for at, month in months {
+    shows = (shows + month.used) % 10_000
+    used += month.used
+    var line = "1 {shows}"
+    if month.used_on_new is some(units) {
+      // Each new meter starts at another number, so none passes for the one before.
+      line = "1 replaced {shows} {at} {at + units}"
+      shows = at + units
+      used += units
+    }
+
+    typed.push(if month.is_confirmed { "{line} confirmed" } else { line })
+    row = page_after(typed.map(text => text[..])).statements[0]
+    if row.use.basis is :real(_) { expect row.total == used }
+  }
 }
 
 test "every month needs exactly one round" {

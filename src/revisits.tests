@@ -1,17 +1,7 @@
+import ./book { page_after }
 import ./fixtures { households_of }
 import ./report
 import ./round
-
-// The page after these months' lines, for one four-digit meter that opened at 9950.
-fn page_after(months: [Str], maximum: Int = 100) -> Page {
-  households = households_of("1,1,Ram,4,{maximum},2082-12,9950")
-  var rounds = List<round.Round>()
-  for at, lines in months {
-    rounds.push(round.parse("month 2083-{at + 1}\nward 1\n{lines}"))
-  }
-
-  book.latest_page(households, rounds)
-}
 
 fn list_after(months: [Str], maximum: Int = 100) -> Text { list(page_after(months, maximum)) }
 
@@ -163,34 +153,6 @@ test "a repeat gets a plain reading's figures and advice, whatever lines are aro
   }
 }
 
-type Units = Int where 0 <= it <= 150
-
-// What's used on the meter that starts the month, and on a new one if it's replaced.
-data TrueMonth { used: Units, used_on_new: Units?, is_confirmed: Bool }
-
-type TrueMonths = List<TrueMonth> where it.size <= 8
-
-test "however often a meter is replaced, a real reading totals what was really used" (
-  months: TrueMonths,
-) {
-  var shows = 9950, used = 0, typed = List<Text>()
-  for at, month in months {
-    shows = (shows + month.used) % 10_000
-    used += month.used
-    var line = "1 {shows}"
-    if month.used_on_new is some(units) {
-      // Each new meter starts at another number, so none passes for the one before.
-      line = "1 replaced {shows} {at} {at + units}"
-      shows = at + units
-      used += units
-    }
-
-    typed.push(if month.is_confirmed { "{line} confirmed" } else { line })
-    row = page_after(typed.map(text => text[..])).statements[0]
-    if row.use.basis is :real(_) { expect row.total == used }
-  }
-}
-
 test "a doubted replacement outlasts any other lines, until it's typed again" (
   months: LaterMonths,
 ) {
@@ -211,15 +173,6 @@ test "a repeat is still a plain reading while a later replacement is doubted" {
   earlier: List<Str> = ["1 replaced 9960 0 18", "1 replaced 30 0 500"]
   expect list_after(earlier + ["1 replaced 9960 0 40"]).replace("replaced 9960 0 ", "")
     == list_after(earlier + ["1 40"])
-}
-
-test "any believed replacement settles a report that's garbled, or whose lines disagree" {
-  unclear = each(
-    "1 replaced 9960 0 20.5",
-    "1 replaced 9960 0 20 digits 0",
-    "1 replaced 9960 0 500\n1 replaced 9960 0 501",
-  )
-  expect page_after([unclear, "1 replaced 9970 1 31"]).statements[0].total == 50
 }
 
 expect not list_after(["1 locked \u{1b}[2J"]).contains("\u{1b}")
