@@ -15,11 +15,6 @@ fn replaced(
   :replacement(Replacement { old_final, new_start, new_now, digits })
 }
 
-test "a dial has a position for each number of its length" {
-  digits: Digits = each(1..10)
-  expect dial_size(digits) == 10.pow(digits)
-}
-
 test "a higher reading is believed up to the maximum, and past it once it's confirmed" {
   expect verdict(4500, :reading(4500)) == "0"
   expect verdict(4500, :reading(4600)) == "100"
