@@ -251,9 +251,11 @@ pub fn latest_page(households: [Household], take rounds: List<Round>) -> Page {
   close_round(households, edit accounts, sorted[latest])
 }
 
-// A month's estimate, or all that the dials show since the last real reading. An empty month has no
-// estimate, but may have a real reading.
-pub type Figure = estimated(Size) | read(Size) | empty(shown: Size?)
+// What one month gives the bills. `units` is all that the dials show since the last real reading if
+// the month `is_read`, and otherwise its estimate. An empty house may be read like any other, but
+// nothing is estimated for it.
+pub data Figure { units: Size, is_read: Bool, is_empty: Bool }
+  where is_read or not is_empty or units == 0
 
 // `figures` has one for each month since the household opened, oldest first.
 pub data History { household: Household, figures: List<Figure> }
@@ -265,21 +267,18 @@ pub data Archive { month: Month, histories: List<History> }
 spec fn Figure.is_right(self, at: Int, household: Household, rounds: [Round]) -> Bool {
   before = ledger.at_end_of(household.opened.count + at, household, rounds)
   after = ledger.at_end_of(household.opened.count + at + 1, household, rounds)
-  (self is :empty(_)) == ledger.is_empty_in(household.opened.count + at + 1, household, rounds)
-    and match self {
-      :estimated(units) => after.unread > 0 and units == after.total() - before.total()
-      :empty(none) => after.unread > 0 and after.total() == before.total()
-      :read(units) | :empty(some(units)) =>
-        after.unread == 0 and units == after.metered - before.metered
+  @is_empty == ledger.is_empty_in(household.opened.count + at + 1, household, rounds)
+    and if @is_read {
+      after.unread == 0 and @units == after.metered - before.metered
+    } else {
+      after.unread > 0 and @units == after.total() - before.total()
     }
 }
 
 fn figure(use: Use) -> Figure {
-  match (use.basis, use.is_empty) {
-    (:real(moved), false) => :read(moved.units)
-    (:real(moved), true) => :empty(moved.units)
-    (:estimated(_), false) => :estimated(Size(use.units))
-    (:estimated(_), true) => :empty(none)
+  match use.basis {
+    :real(moved) => Figure { units: moved.units, is_read: true, is_empty: use.is_empty }
+    :estimated(_) => Figure { units: Size(use.units), is_read: false, is_empty: use.is_empty }
   }
 }
 

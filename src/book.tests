@@ -36,6 +36,9 @@ pub fn page_after(months: [Str], maximum: Int = 100) -> Page {
   latest_page(households, rounds)
 }
 
+pub fn read(units: Size) -> Figure { Figure { units, is_read: true, is_empty: false } }
+pub fn estimated(units: Size) -> Figure { Figure { units, is_read: false, is_empty: false } }
+
 const chait = "month 2083-12\nward 1\n1 130\nward 2\n1 9990"
 const baisakh = "month 2084-01\nward 1\n2 7\n1 locked\nward 2\n1 25"
 
@@ -208,8 +211,8 @@ test "the archive has each open household's estimates and readings, from its fir
   kept = archive(village(), rounds.map(text => round.parse(text)))
   expect "{kept.month}" == "2084-02"
   expect kept.histories.map(history => history.household) == village()
-  expect kept.histories[0].figures == [:read(40), :read(35), :estimated(35)]
-  expect kept.histories[1].figures == [:read(30), :estimated(30), :read(10)]
-  expect kept.histories[2].figures == [:read(7), :estimated(7)]
+  expect kept.histories[0].figures == [read(40), read(35), estimated(35)]
+  expect kept.histories[1].figures == [read(30), estimated(30), read(10)]
+  expect kept.histories[2].figures == [read(7), estimated(7)]
   expect archive(village(), [round.parse(chait)]).histories.size == 2
 }

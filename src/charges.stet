@@ -29,14 +29,14 @@ fn shares(units: Size, months: [Figure]) -> List<Size> {
   claim result.size == months.size
   claim every at, dealt in result { dealt == dues.share_among(units, months, at) }
 
-  sharing = months.count(figure => figure is not :empty(_))
+  sharing = months.count(figure => not figure.is_empty)
   if sharing == 0 {
     return List.filled_by(months.size, at => share(units, months.size, at))
   }
 
   var dealt = List.filled(months.size, Size(0)), served: Size = 0
   for at, figure in months {
-    if figure is :empty(_) { continue }
+    if figure.is_empty { continue }
     dealt[at] = share(units, sharing, served)
     served += 1
   }
@@ -62,34 +62,33 @@ fn Tab.charge(self, months: [Figure], schedule: Schedule) -> Charge {
   require months.size == @unread + 1
 
   // With what was charged since the last real reading, a real one totals what the shares cost.
-  claim if months[@unread] is :read(shown) | :empty(some(shown)) {
+  claim if months[@unread].is_read {
     @estimated + result.cost + result.adjustment
-      == dues.shares_cost(shown, @last_read.count + 1, months, schedule)
+      == dues.shares_cost(months[@unread].units, @last_read.count + 1, months, schedule)
   }
 
   figure = months[@unread]
-  (units, adjustment): (Size, i128) = match figure {
-    :estimated(estimate) => (estimate, 0)
-    :empty(none) => (0, 0)
-    :read(shown) | :empty(some(shown)) => {
-      dealt = shares(shown, months)
-      var repriced: i128 = 0
-      for at in 0..@unread {
-        invariant repriced == range_list(0, at).sum(
-          done => schedule.cost(@last_read.count + 1 + done, dues.share_among(shown, months, done))
-        )
+  (units, adjustment): (Size, i128) = if figure.is_read {
+    shown = figure.units
+    dealt = shares(shown, months)
+    var repriced: i128 = 0
+    for at in 0..@unread {
+      invariant repriced == range_list(0, at).sum(
+        done => schedule.cost(@last_read.count + 1 + done, dues.share_among(shown, months, done))
+      )
 
-        repriced += @price(at, dealt[at], schedule)
-      }
-
-      (dealt[@unread], repriced - @estimated)
+      repriced += @price(at, dealt[at], schedule)
     }
+
+    (dealt[@unread], repriced - @estimated)
+  } else {
+    (figure.units, 0)
   }
 
-  basis: Basis = match figure {
-    :estimated(_) => :estimated
-    :read(_) => :read(months.size)
-    :empty(_) => :empty
+  basis: Basis = match (figure.is_empty, figure.is_read) {
+    (true, _) => :empty
+    (false, true) => :read(months.size)
+    (false, false) => :estimated
   }
 
   cost = @price(@unread, units, schedule)
@@ -97,30 +96,26 @@ fn Tab.charge(self, months: [Figure], schedule: Schedule) -> Charge {
 }
 
 fn Tab.add(edit self, figure: Figure, charge: Charge) {
-  match figure {
-    :estimated(_) | :empty(none) => {
-      @unread += 1
-      @estimated += charge.cost
-    }
-    :read(_) | :empty(some(_)) => self = Tab {
+  if figure.is_read {
+    self = Tab {
       last_read: Month { count: @last_read.count + @unread + 1 },
       settled: charge.earlier + charge.cost + charge.adjustment,
     }
+  } else {
+    @unread += 1
+    @estimated += charge.cost
   }
 }
 
 // Whether these are the units and the basis of the history's latest month.
 pub spec fn is_charged_on(units: Int, basis: Basis, history: History) -> Bool {
+  figure = history.figures.last() else return false
   months = history.figures[dues.settled(history.figures.size - 1, history)..]
-  match history.figures.last() {
-    some(:estimated(estimate)) => basis is :estimated and units == estimate
-    some(:read(shown)) => basis is :read(over)
-      and over == months.size
-      and units == dues.share_among(shown, months, months.size - 1)
-    some(:empty(none)) => basis is :empty and units == 0
-    some(:empty(some(shown))) =>
-      basis is :empty and units == dues.share_among(shown, months, months.size - 1)
-    none => false
+  last_share = dues.share_among(figure.units, months, months.size - 1)
+  units == (if figure.is_read { last_share } else { figure.units }) and match basis {
+    :estimated => not figure.is_empty and not figure.is_read
+    :read(over) => not figure.is_empty and figure.is_read and over == months.size
+    :empty => figure.is_empty
   }
 }
 
@@ -136,9 +131,10 @@ pub fn latest(history: History, schedule: Schedule) -> Charge {
 
   // An empty month is never charged on an estimate, but on no units or on an even share of what the
   // dials show.
-  claim if history.figures[months - 1] is :empty(shown) {
+  claim if history.figures[months - 1].is_empty {
+    figure = history.figures[months - 1]
     covered = months - dues.settled(months - 1, history)
-    result.units == 0 or (shown is some(units) and result.units == (units + covered - 1) / covered)
+    result.units == 0 or (figure.is_read and result.units == (figure.units + covered - 1) / covered)
   }
 
   var tab = Tab { last_read: history.household.opened }

@@ -36,7 +36,7 @@ pub spec fn occupied(count: Int, months: [Figure]) -> Int {
   claim 0 <= result <= max(count, 0)
 
   if count <= 0 { return 0 }
-  occupied(count - 1, months) + if months.get(count - 1) is some(:empty(_)) { 0 } else { 1 }
+  occupied(count - 1, months) + if months.get(count - 1)?.is_empty == true { 0 } else { 1 }
 }
 
 // The share of one of the `months` that a real reading covers. Empty ones get none, unless all are
@@ -44,7 +44,7 @@ pub spec fn occupied(count: Int, months: [Figure]) -> Int {
 pub spec fn share_among(units: Int, months: [Figure], at: Int) -> Int {
   sharing = occupied(months.size, months)
   if sharing == 0 { return share(units, months.size, at) }
-  if months.get(at) is some(:empty(_)) { 0 } else { share(units, sharing, occupied(at, months)) }
+  if months.get(at)?.is_empty == true { 0 } else { share(units, sharing, occupied(at, months)) }
 }
 
 // Whichever months are empty, no unit is lost or charged twice, and the others share evenly.
@@ -54,7 +54,7 @@ pub proof fn empty_months_lose_no_units(units: Size, months: [Figure]) {
   claim range_list(0, months.size).sum(at => share_among(units, months, at)) == units
   claim every earlier in 0..months.size {
     every later in earlier..months.size {
-      if months[earlier] is not :empty(_) and months[later] is not :empty(_) {
+      if not months[earlier].is_empty and not months[later].is_empty {
         0 <= share_among(units, months, later) - share_among(units, months, earlier) <= 1
       }
     }
@@ -63,12 +63,12 @@ pub proof fn empty_months_lose_no_units(units: Size, months: [Figure]) {
   // An empty month has a share only if no other month could take it, and then none has to bear
   // more than its part.
   claim every at, figure in months {
-    if figure is :empty(_) and share_among(units, months, at) != 0 {
-      every other in months { other is :empty(_) }
+    if figure.is_empty and share_among(units, months, at) != 0 {
+      every other in months { other.is_empty }
     }
   }
 
-  claim if every figure in months { figure is :empty(_) } {
+  claim if every figure in months { figure.is_empty } {
     every earlier in 0..months.size {
       every later in earlier..months.size {
         0 <= share_among(units, months, later) - share_among(units, months, earlier) <= 1
@@ -87,7 +87,7 @@ proof fn occupied_grows(count: Size, months: [Figure]) {
 
   claim every earlier in 0..count {
     every later in earlier + 1..=count {
-      if months[earlier] is not :empty(_) { occupied(earlier, months) < occupied(later, months) }
+      if not months[earlier].is_empty { occupied(earlier, months) < occupied(later, months) }
     }
   }
 
@@ -119,7 +119,7 @@ pub spec fn settled(months: Int, history: History) -> Int {
   claim 0 <= result <= max(months, 0)
 
   if months <= 0 { return 0 }
-  if history.figures.get(months - 1) is some(:read(_) | :empty(some(_))) { return months }
+  if history.figures.get(months - 1)?.is_read == true { return months }
   settled(months - 1, history)
 }
 
@@ -130,16 +130,14 @@ pub spec fn charged(months: Int, history: History, schedule: Schedule) -> Int {
 
   figure = history.figures.get(months - 1) else return 0
   opened = history.household.opened.count
-  match figure {
-    :estimated(units) =>
-      charged(months - 1, history, schedule) + schedule.cost(opened + months, units)
-    :empty(none) => charged(months - 1, history, schedule) + schedule.cost(opened + months, 0)
-    :read(units) | :empty(some(units)) => {
-      last_read = settled(months - 1, history)
-      charged(last_read, history, schedule)
-        + shares_cost(units, opened + last_read + 1, history.figures[last_read..months], schedule)
-    }
+  if not figure.is_read {
+    return charged(months - 1, history, schedule) + schedule.cost(opened + months, figure.units)
   }
+
+  last_read = settled(months - 1, history)
+  covered = history.figures[last_read..months]
+  charged(last_read, history, schedule)
+    + shares_cost(figure.units, opened + last_read + 1, covered, schedule)
 }
 
 // A new tariff never changes what a household was charged up to any month before it.
