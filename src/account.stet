@@ -28,7 +28,8 @@ pub type Reason =
 pub type Basis = real(Movement) | estimated(Reason)
 
 // A month's use. It's negative if earlier estimates came to more than the dials now show.
-pub data Use { units: Int, basis: Basis, is_empty: Bool }
+// `is_vacant` says that the month's round marks the house empty.
+pub data Use { units: Int, basis: Basis, is_vacant: Bool }
 
 // A well-formed replacement that wasn't believed, and the month of the round that first gave it.
 pub data DoubtedReplacement { change: Replacement, month: Month }
@@ -85,14 +86,13 @@ fn is_same_change(first: Replacement, second: Replacement) -> Bool {
 
 // What one line counts as. The latest replacement, typed again, is just a plain reading.
 pub fn Account.interpret(self, said: Visit) -> Visit {
-  (change, is_confirmed) = match said {
-    :seen(:replacement(typed), is_marked) | :impossible_digits(typed, is_marked) =>
-      (typed, is_marked)
-    else => return said
+  if said is :seen(:replacement(change), is_confirmed) | :impossible_digits(change, is_confirmed)
+      and @replacement is some(latest)
+      and is_same_change(change, latest) {
+    return :seen(:reading(change.new_now), is_confirmed)
   }
 
-  latest = @replacement else return said
-  if is_same_change(change, latest) { :seen(:reading(change.new_now), is_confirmed) } else { said }
+  said
 }
 
 fn Account.assess(self, visit: Visit) -> Basis {
@@ -121,14 +121,14 @@ fn Account.assess(self, visit: Visit) -> Basis {
   }
 }
 
-// Call this once for each month, in order. `is_empty` says that the house is marked empty in it.
-// That only stops an estimate: a real reading counts in full, or its units would be lost.
-pub fn Account.close_month(edit self, month: Month, visit: Visit, is_empty: Bool) -> Use {
+// Call this once for each month, in order. `is_vacant` only stops an estimate: a real reading
+// counts in full, or its units would be lost.
+pub fn Account.close_month(edit self, month: Month, visit: Visit, is_vacant: Bool) -> Use {
   spec before = old self
   spec allowed = before.declared + before.maximum
 
   claim @total == before.total + result.units and @maximum == before.maximum
-  claim result.is_empty == is_empty
+  claim result.is_vacant == is_vacant
 
   // Exactly the credible sightings are real, apart from those that may be of an unknown meter.
   claim (result.basis is :real(_))
@@ -171,7 +171,7 @@ pub fn Account.close_month(edit self, month: Month, visit: Visit, is_empty: Bool
   claim if result.basis is :estimated(_) {
     @meter == before.meter
       and @monthly_average == before.monthly_average
-      and result.units == (if is_empty { 0 } else { min(before.monthly_average, before.maximum) })
+      and result.units == (if is_vacant { 0 } else { min(before.monthly_average, before.maximum) })
       and @estimates == before.estimates + [result.units]
   }
 
@@ -203,10 +203,10 @@ pub fn Account.close_month(edit self, month: Month, visit: Visit, is_empty: Bool
       @awaits_replacement = false
       @doubted = none
       if visit is :seen(:replacement(change), _) { @replacement = change }
-      Use { units, basis, is_empty }
+      Use { units, basis, is_vacant }
     }
     :estimated(_) => {
-      units: Size = if is_empty { 0 } else { @estimate() }
+      units: Size = if is_vacant { 0 } else { @estimate() }
       @estimates.push(units)
       @declared += @maximum
       @total += units
@@ -215,7 +215,7 @@ pub fn Account.close_month(edit self, month: Month, visit: Visit, is_empty: Bool
         @doubted = DoubtedReplacement { change, month }
       }
 
-      Use { units, basis, is_empty }
+      Use { units, basis, is_vacant }
     }
   }
 }

@@ -8,7 +8,7 @@ fn replaced(old_final: dial.Typed, new_start: dial.Typed, new_now: dial.Typed) -
 fn months(opening: Int, visits: [Visit]) -> Text {
   var account = Account(Meter { digits: 4, shows: opening }, 100), figures = List<Text>()
   for count, visit in visits {
-    use = account.close_month(Month { count }, visit, is_empty: false)
+    use = account.close_month(Month { count }, visit, is_vacant: false)
     figures.push(if use.basis is :real(_) { "{use.units}" } else { "~{use.units}" })
   }
 

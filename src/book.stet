@@ -79,7 +79,7 @@ fn statement(household: Household, edit account: Account, typed: Round) -> State
   claim result.visit == ledger.of(old account).visit_to(household.address, typed)
   claim ledger.of(account) == ledger.of(old account).after_round(household.address, typed)
   claim result.shows(ledger.of(old account), ledger.of(account))
-  claim result.use.is_empty == typed.vacancies.has(household.address)
+  claim result.use.is_vacant == typed.vacancies.has(household.address)
 
   // The same change of meter is never billed twice running.
   claim if result.visit is :seen(:replacement(change), _)
@@ -97,15 +97,15 @@ fn statement(household: Household, edit account: Account, typed: Round) -> State
     account.declare(declared.maximum)
   }
 
-  marks = typed.vacancies.get(household.address)
-  if marks is some(found) {
+  vacancies = typed.vacancies.get(household.address)
+  if vacancies is some(found) {
     lines.extend(found)
     lines.sort_by(line => line.number)
   }
 
   before = copy account
   visit = precedence.combine(visits)
-  use = account.close_month(typed.month, visit, is_empty: marks is not none)
+  use = account.close_month(typed.month, visit, is_vacant: vacancies is not none)
   Statement { household, before, lines, visit, use, total: account.total }
 }
 
@@ -136,7 +136,7 @@ fn close_round(households: [Household], edit accounts: [Account], typed: Round) 
   }
 
   claim every row in result.statements {
-    row.use.is_empty == typed.vacancies.has(row.household.address)
+    row.use.is_vacant == typed.vacancies.has(row.household.address)
   }
 
   var statements = List<Statement>()
@@ -230,8 +230,8 @@ pub fn latest_page(households: [Household], take rounds: List<Round>) -> Page {
   // A house is empty just if this month's round says so, and then nothing is estimated for it.
   claim if succeeds {
     every row in result.statements {
-      row.use.is_empty == ledger.is_empty_in(result.month.count, row.household, old rounds)
-        and if row.use.is_empty and row.use.basis is :estimated(_) { row.use.units == 0 }
+      row.use.is_vacant == ledger.is_vacant_in(result.month.count, row.household, old rounds)
+        and if row.use.is_vacant and row.use.basis is :estimated(_) { row.use.units == 0 }
     }
   }
 
@@ -254,8 +254,8 @@ pub fn latest_page(households: [Household], take rounds: List<Round>) -> Page {
 // What one month gives the bills. `units` is all that the dials show since the last real reading if
 // the month `is_read`, and otherwise its estimate. An empty house may be read like any other, but
 // nothing is estimated for it.
-pub data Figure { units: Size, is_read: Bool, is_empty: Bool }
-  where is_read or not is_empty or units == 0
+pub data Figure { units: Size, is_read: Bool, is_vacant: Bool }
+  where is_read or not is_vacant or units == 0
 
 // `figures` has one for each month since the household opened, oldest first.
 pub data History { household: Household, figures: List<Figure> }
@@ -267,7 +267,7 @@ pub data Archive { month: Month, histories: List<History> }
 spec fn Figure.is_right(self, at: Int, household: Household, rounds: [Round]) -> Bool {
   before = ledger.at_end_of(household.opened.count + at, household, rounds)
   after = ledger.at_end_of(household.opened.count + at + 1, household, rounds)
-  @is_empty == ledger.is_empty_in(household.opened.count + at + 1, household, rounds)
+  @is_vacant == ledger.is_vacant_in(household.opened.count + at + 1, household, rounds)
     and if @is_read {
       after.unread == 0 and @units == after.metered - before.metered
     } else {
@@ -277,8 +277,8 @@ spec fn Figure.is_right(self, at: Int, household: Household, rounds: [Round]) ->
 
 fn figure(use: Use) -> Figure {
   match use.basis {
-    :real(moved) => Figure { units: moved.units, is_read: true, is_empty: use.is_empty }
-    :estimated(_) => Figure { units: Size(use.units), is_read: false, is_empty: use.is_empty }
+    :real(moved) => Figure { units: moved.units, is_read: true, is_vacant: use.is_vacant }
+    :estimated(_) => Figure { units: Size(use.units), is_read: false, is_vacant: use.is_vacant }
   }
 }
 
@@ -410,12 +410,12 @@ pub fn wards_without_heading(households: [Household], typed: Round) -> List<Size
   claim result.all_distinct(ward => ward)
   claim every ward: Size {
     result.has(ward)
-      == (not typed.is_empty()
+      == (not typed.nobody_went()
         and not typed.wards.has(ward)
         and is_billed(ward, typed.month, households))
   }
 
-  if typed.is_empty() { return [] }
+  if typed.nobody_went() { return [] }
   var wards = Set<Size>()
   for household in households {
     ward = household.address.ward

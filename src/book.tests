@@ -36,8 +36,8 @@ pub fn page_after(months: [Str], maximum: Int = 100) -> Page {
   latest_page(households, rounds)
 }
 
-pub fn read(units: Size) -> Figure { Figure { units, is_read: true, is_empty: false } }
-pub fn estimated(units: Size) -> Figure { Figure { units, is_read: false, is_empty: false } }
+pub fn read(units: Size) -> Figure { Figure { units, is_read: true, is_vacant: false } }
+pub fn estimated(units: Size) -> Figure { Figure { units, is_read: false, is_vacant: false } }
 
 const chait = "month 2083-12\nward 1\n1 130\nward 2\n1 9990"
 const baisakh = "month 2084-01\nward 1\n2 7\n1 locked\nward 2\n1 25"

@@ -4,7 +4,7 @@ import ./dues
 import ./month { Month }
 import ./tariff { Schedule }
 
-pub type Basis = estimated | read(months: Size) | empty
+pub type Basis = estimated | read(months: Size) | vacant
 
 pub data Charge {
   units: Size,  // the month's estimate or share
@@ -29,14 +29,14 @@ fn shares(units: Size, months: [Figure]) -> List<Size> {
   claim result.size == months.size
   claim every at, dealt in result { dealt == dues.share_among(units, months, at) }
 
-  sharing = months.count(figure => not figure.is_empty)
+  sharing = months.count(figure => not figure.is_vacant)
   if sharing == 0 {
     return List.filled_by(months.size, at => share(units, months.size, at))
   }
 
   var dealt = List.filled(months.size, Size(0)), served: Size = 0
   for at, figure in months {
-    if figure.is_empty { continue }
+    if figure.is_vacant { continue }
     dealt[at] = share(units, sharing, served)
     served += 1
   }
@@ -85,8 +85,8 @@ fn Tab.charge(self, months: [Figure], schedule: Schedule) -> Charge {
     (figure.units, 0)
   }
 
-  basis: Basis = match (figure.is_empty, figure.is_read) {
-    (true, _) => :empty
+  basis: Basis = match (figure.is_vacant, figure.is_read) {
+    (true, _) => :vacant
     (false, true) => :read(months.size)
     (false, false) => :estimated
   }
@@ -113,9 +113,9 @@ pub spec fn is_charged_on(units: Int, basis: Basis, history: History) -> Bool {
   months = history.figures[dues.settled(history.figures.size - 1, history)..]
   last_share = dues.share_among(figure.units, months, months.size - 1)
   units == (if figure.is_read { last_share } else { figure.units }) and match basis {
-    :estimated => not figure.is_empty and not figure.is_read
-    :read(over) => not figure.is_empty and figure.is_read and over == months.size
-    :empty => figure.is_empty
+    :estimated => not figure.is_vacant and not figure.is_read
+    :read(over) => not figure.is_vacant and figure.is_read and over == months.size
+    :vacant => figure.is_vacant
   }
 }
 
@@ -131,7 +131,7 @@ pub fn latest(history: History, schedule: Schedule) -> Charge {
 
   // An empty month is never charged on an estimate, but on no units or on an even share of what the
   // dials show.
-  claim if history.figures[months - 1].is_empty {
+  claim if history.figures[months - 1].is_vacant {
     figure = history.figures[months - 1]
     covered = months - dues.settled(months - 1, history)
     result.units == 0 or (figure.is_read and result.units == (figure.units + covered - 1) / covered)

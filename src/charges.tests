@@ -1,9 +1,9 @@
 import ./book { estimated, read }
 import ./fixtures { households_of, two_bands }
 
-const empty_unread = Figure { units: 0, is_read: false, is_empty: true }
+const vacant_unread = Figure { units: 0, is_read: false, is_vacant: true }
 
-fn empty_read(units: Size) -> Figure { Figure { units, is_read: true, is_empty: true } }
+fn vacant_read(units: Size) -> Figure { Figure { units, is_read: true, is_vacant: true } }
 
 // The charge for the last of these months, which begin in 2083-07.
 fn charge_after(figures: [Figure], tariffs: Str = two_bands) -> Charge {
@@ -37,24 +37,24 @@ test "each share is priced by its own month's tariff" {
     == Charge { units: 21, basis: :read(3), earlier: 200_00, cost: 251_75, adjustment: 8_00 }
 }
 
-expect shares(61, [empty_unread, estimated(40), empty_unread, read(61)]) == [0, 30, 0, 31]
-expect shares(61, [estimated(40), estimated(40), empty_read(61)]) == [30, 31, 0]
+expect shares(61, [vacant_unread, estimated(40), vacant_unread, read(61)]) == [0, 30, 0, 31]
+expect shares(61, [estimated(40), estimated(40), vacant_read(61)]) == [30, 31, 0]
 
 test "an empty month is charged the minimum" {
-  expect charge_after([read(30), each(empty_unread, empty_read(0))])
-    == Charge { units: 0, basis: :empty, earlier: 180_00, cost: 100_00, adjustment: 0 }
+  expect charge_after([read(30), each(vacant_unread, vacant_read(0))])
+    == Charge { units: 0, basis: :vacant, earlier: 180_00, cost: 100_00, adjustment: 0 }
 }
 
 test "a reading in an empty month catches up the others, once" {
-  expect charge_after([estimated(0), empty_read(60)])
-    == Charge { units: 0, basis: :empty, earlier: 100_00, cost: 100_00, adjustment: 345_00 }
-  expect charge_after([estimated(0), empty_read(60), read(21)])
+  expect charge_after([estimated(0), vacant_read(60)])
+    == Charge { units: 0, basis: :vacant, earlier: 100_00, cost: 100_00, adjustment: 345_00 }
+  expect charge_after([estimated(0), vacant_read(60), read(21)])
     == Charge { units: 21, basis: :read(1), earlier: 545_00, cost: 108_00, adjustment: 0 }
 }
 
 test "if the dial moved and every month was empty, they share its units, once" {
-  expect charge_after([empty_unread, empty_read(60)])
-    == Charge { units: 30, basis: :empty, earlier: 100_00, cost: 180_00, adjustment: 80_00 }
-  expect charge_after([empty_unread, empty_read(60), empty_read(21)])
-    == Charge { units: 21, basis: :empty, earlier: 360_00, cost: 108_00, adjustment: 0 }
+  expect charge_after([vacant_unread, vacant_read(60)])
+    == Charge { units: 30, basis: :vacant, earlier: 100_00, cost: 180_00, adjustment: 80_00 }
+  expect charge_after([vacant_unread, vacant_read(60), vacant_read(21)])
+    == Charge { units: 21, basis: :vacant, earlier: 360_00, cost: 108_00, adjustment: 0 }
 }

@@ -36,7 +36,7 @@ pub spec fn occupied(count: Int, months: [Figure]) -> Int {
   claim 0 <= result <= max(count, 0)
 
   if count <= 0 { return 0 }
-  occupied(count - 1, months) + if months.get(count - 1)?.is_empty == true { 0 } else { 1 }
+  occupied(count - 1, months) + if months.get(count - 1)?.is_vacant == true { 0 } else { 1 }
 }
 
 // The share of one of the `months` that a real reading covers. Empty ones get none, unless all are
@@ -44,7 +44,7 @@ pub spec fn occupied(count: Int, months: [Figure]) -> Int {
 pub spec fn share_among(units: Int, months: [Figure], at: Int) -> Int {
   sharing = occupied(months.size, months)
   if sharing == 0 { return share(units, months.size, at) }
-  if months.get(at)?.is_empty == true { 0 } else { share(units, sharing, occupied(at, months)) }
+  if months.get(at)?.is_vacant == true { 0 } else { share(units, sharing, occupied(at, months)) }
 }
 
 // Whichever months are empty, no unit is lost or charged twice, and the others share evenly.
@@ -54,7 +54,7 @@ pub proof fn empty_months_lose_no_units(units: Size, months: [Figure]) {
   claim range_list(0, months.size).sum(at => share_among(units, months, at)) == units
   claim every earlier in 0..months.size {
     every later in earlier..months.size {
-      if not months[earlier].is_empty and not months[later].is_empty {
+      if not months[earlier].is_vacant and not months[later].is_vacant {
         0 <= share_among(units, months, later) - share_among(units, months, earlier) <= 1
       }
     }
@@ -63,12 +63,12 @@ pub proof fn empty_months_lose_no_units(units: Size, months: [Figure]) {
   // An empty month has a share only if no other month could take it, and then none has to bear
   // more than its part.
   claim every at, figure in months {
-    if figure.is_empty and share_among(units, months, at) != 0 {
-      every other in months { other.is_empty }
+    if figure.is_vacant and share_among(units, months, at) != 0 {
+      every other in months { other.is_vacant }
     }
   }
 
-  claim if every figure in months { figure.is_empty } {
+  claim if every figure in months { figure.is_vacant } {
     every earlier in 0..months.size {
       every later in earlier..months.size {
         0 <= share_among(units, months, later) - share_among(units, months, earlier) <= 1
@@ -87,7 +87,7 @@ proof fn occupied_grows(count: Size, months: [Figure]) {
 
   claim every earlier in 0..count {
     every later in earlier + 1..=count {
-      if not months[earlier].is_empty { occupied(earlier, months) < occupied(later, months) }
+      if not months[earlier].is_vacant { occupied(earlier, months) < occupied(later, months) }
     }
   }
 

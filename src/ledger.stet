@@ -45,7 +45,7 @@ pub spec fn Ledger.knows_meter(self, sighting: Sighting) -> Bool {
   change.old_final == awaited.change.old_final and change.new_start == awaited.change.new_start
 }
 
-pub spec fn Ledger.after_visit(self, month: Month, visit: Visit, is_empty: Bool) -> Ledger {
+pub spec fn Ledger.after_visit(self, month: Month, visit: Visit, is_vacant: Bool) -> Ledger {
   months = @unread + 1
   declared = @declared + @maximum
   if visit is :seen(sighting, is_confirmed)
@@ -73,7 +73,7 @@ pub spec fn Ledger.after_visit(self, month: Month, visit: Visit, is_empty: Bool)
   Ledger {
     ..self,
     unread: months,
-    estimated: if is_empty { @estimated } else { @estimated + min(@average, @maximum) },
+    estimated: if is_vacant { @estimated } else { @estimated + min(@average, @maximum) },
     declared,
     awaits_replacement: @awaits_replacement or account.reports_replacement(visit),
     doubted: match (@doubted, visit) {
@@ -115,7 +115,7 @@ pub spec fn round_for(month: Int, rounds: [Round]) -> Round? {
   rounds.first_where(typed => typed.month.count == month)
 }
 
-pub spec fn is_empty_in(month: Int, household: Household, rounds: [Round]) -> Bool {
+pub spec fn is_vacant_in(month: Int, household: Household, rounds: [Round]) -> Bool {
   round_for(month, rounds) is some(typed) and typed.vacancies.has(household.address)
 }
 

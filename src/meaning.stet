@@ -11,7 +11,7 @@ pub type Meaning =
   | ward(Size)
   | visit(house: Size, visit: Visit, ends_ward: Bool)  // It does if it may hide the next heading.
   | maximum(house: Size, maximum: Maximum)
-  | empty(house: Size)
+  | vacancy(house: Size)  // as in "7 empty": nobody lives there
   | unknown
 
 // A line is the first of these that it can be.
@@ -93,7 +93,7 @@ fn exact_line(phrase: Phrase) -> Meaning? {
   if is_denied(phrase) { return none }
   rest = phrase.tokens[1..]
   if new_maximum(rest) is some(maximum) { return :maximum(house, maximum) }
-  if rest is [:keyword(:empty)] { return :empty(house) }
+  if rest is [:keyword(:empty)] { return :vacancy(house) }
   :visit(house, try sighting(rest), ends_ward: false)
 }
 

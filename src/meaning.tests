@@ -185,7 +185,7 @@ test "beside \"confirmed\" or \"empty\", \"no\" counts as \"not\" anywhere after
   line = typed.join(" ")
   denied = of(line.replace("not", each("no", "(NO.)")))
   expect denied == of(line)
-  expect denied is not :visit(_, :seen(_, _), _) | :empty(_)
+  expect denied is not :visit(_, :seen(_, _), _) | :vacancy(_)
 }
 
 test "anywhere else, \"no\" adds nothing to a line" (pieces: Pieces) {

@@ -24,7 +24,7 @@ pub spec fn has_heading(ward: Size, lines: [Understood]) -> Bool {
 pub spec fn address_at(at: Int, lines: [Understood]) -> Address? {
   ward = try ward_over(at, lines)
   match (try lines.get(at)).meaning {
-    :visit(house, _, _) | :maximum(house, _) | :empty(house) => Address { ward, house }
+    :visit(house, _, _) | :maximum(house, _) | :vacancy(house) => Address { ward, house }
     else => none
   }
 }
@@ -56,12 +56,12 @@ pub spec fn maximum_for(address: Address, end: Int, lines: [Understood]) -> Maxi
 }
 
 // The lines above `end` that mark this house empty, in the order typed.
-pub spec fn marks_for(address: Address, end: Int, lines: [Understood]) -> [Line] {
+pub spec fn vacancies_for(address: Address, end: Int, lines: [Understood]) -> [Line] {
   decreases end
 
   last = lines.get(end - 1) else return []
-  earlier = marks_for(address, end - 1, lines)
-  if last.meaning is :empty(_) and address_at(end - 1, lines) == address {
+  earlier = vacancies_for(address, end - 1, lines)
+  if last.meaning is :vacancy(_) and address_at(end - 1, lines) == address {
     earlier + [last.line]
   } else {
     earlier
@@ -76,7 +76,7 @@ pub spec fn strays_in(end: Int, lines: [Understood]) -> [Stray] {
   earlier = strays_in(end - 1, lines)
   problem: round.Problem = match (last.meaning, address_at(end - 1, lines)) {
     (:unknown | :only_fillers, _) => :not_understood
-    (:visit(_, _, _) | :maximum(_, _) | :empty(_), none) => :no_ward
+    (:visit(_, _, _) | :maximum(_, _) | :vacancy(_), none) => :no_ward
     (:maximum(_, maximum), some(address)) if maximum_for(address, end, lines) != maximum =>
       :second_maximum
     else => return earlier
@@ -89,7 +89,7 @@ pub spec fn strays_in(end: Int, lines: [Understood]) -> [Stray] {
 pub spec fn is_filed(line: Line, address: Address, typed: Round) -> Bool {
   (typed.entries.get(address) is some(entries) and any entry in entries { entry.line == line })
     or (typed.declarations.get(address) is some(declared) and declared.lines.has(line))
-    or (typed.vacancies.get(address) is some(marks) and marks.has(line))
+    or (typed.vacancies.get(address) is some(vacancies) and vacancies.has(line))
 }
 
 pub spec fn is_named(line: Line, strays: [Stray]) -> Bool {
@@ -109,7 +109,7 @@ pub spec fn has_own_lines(typed: Round, end: Int, lines: [Understood]) -> Bool {
   every address: Address {
     (typed.entries.get(address) else []) == entries_for(address, end, lines)
       and typed.declarations.get(address)?.maximum == maximum_for(address, end, lines)
-      and (typed.vacancies.get(address) else []) == marks_for(address, end, lines)
-      and typed.vacancies.has(address) == not marks_for(address, end, lines).is_empty()
+      and (typed.vacancies.get(address) else []) == vacancies_for(address, end, lines)
+      and typed.vacancies.has(address) == not vacancies_for(address, end, lines).is_empty()
   }
 }

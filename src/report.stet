@@ -12,13 +12,13 @@ fn reading(row: Statement) -> Text {
 }
 
 fn basis(row: Statement) -> Text {
-  if row.use.is_empty { return "empty" }
+  if row.use.is_vacant { return "empty" }
   :real(moved) = row.use.basis else return "estimated"
-  var marks = List<Str>()
-  if row.visit is :seen(:replacement(_), _) { marks.push("replaced") }
-  if moved.is_rollover { marks.push("rollover") }
-  if row.visit is :seen(_, true) { marks.push("confirmed") }
-  described = if marks.is_empty() { "read" } else { marks.join(", ") }
+  var labels = List<Str>()
+  if row.visit is :seen(:replacement(_), _) { labels.push("replaced") }
+  if moved.is_rollover { labels.push("rollover") }
+  if row.visit is :seen(_, true) { labels.push("confirmed") }
+  described = if labels.is_empty() { "read" } else { labels.join(", ") }
   estimated = row.before.estimates.sum()
   if estimated == 0 { described } else { "{described} ({moved.units} less {estimated} estimated)" }
 }
@@ -62,7 +62,7 @@ pub fn use_csv(page: Page) -> Text { as_csv(use_rows(page)) }
 fn bill_basis(bill: Bill) -> Text {
   match bill.basis {
     :estimated => "estimated"
-    :empty => "empty"
+    :vacant => "empty"
     :read(1) => "read"
     :read(months) => "read over {months} months"
   }

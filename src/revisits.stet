@@ -20,7 +20,7 @@ fn use_if_confirmed(row: Statement) -> Text {
 
 fn explanation(row: Statement, reason: Reason) -> Text {
   match reason {
-    :locked | :missed if row.use.is_empty => "The house was empty."
+    :locked | :missed if row.use.is_vacant => "The house was empty."
     :locked => "The door was locked."
     :missed => "The round has no reading for this house."
     :garbled => "The line can't be made out."

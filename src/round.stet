@@ -33,7 +33,7 @@ pub data Round {
   wards: Set<Size> = Set(),  // those that have a heading
   entries: Map<Address, List<Entry>> = Map(),
   declarations: Map<Address, Declaration> = Map(),
-  vacancies: Map<Address, List<Line>> = Map(),  // the lines that mark each house empty
+  vacancies: Map<Address, List<Line>> = Map(),  // the lines that say each house is empty
   strays: List<Stray> = [],
 }
 
@@ -112,7 +112,7 @@ pub fn parse(text: Str) -> Round {
   }
 
   claim if succeeds {
-    result.is_empty() == every next in all { next.meaning is :blank | :month(_) }
+    result.nobody_went() == every next in all { next.meaning is :blank | :month(_) }
   }
 
   // A house gets every line about it that's under its ward's heading, and no other.
@@ -133,7 +133,8 @@ pub fn parse(text: Str) -> Round {
       round.wards.has(number) == placing.has_heading(number, lines[..at])
     }
 
-    invariant round.is_empty() == every done in lines[..at] { done.meaning is :blank | :month(_) }
+    invariant round.nobody_went()
+      == every done in lines[..at] { done.meaning is :blank | :month(_) }
     invariant placing.has_own_lines(round, at, lines)
     invariant round.strays == placing.strays_in(at, lines)
     invariant every earlier in 0..at { placing.is_placed(earlier, lines, round) }
@@ -153,10 +154,10 @@ pub fn parse(text: Str) -> Round {
       (:maximum(house, maximum), some(current)) => {
         round.declare(Address { ward: current, house }, line, maximum)
       }
-      (:empty(house), some(current)) => {
+      (:vacancy(house), some(current)) => {
         round.vacancies.get_or_insert(Address { ward: current, house }, []).push(line)
       }
-      (:visit(_, _, _) | :maximum(_, _) | :empty(_), none) =>
+      (:visit(_, _, _) | :maximum(_, _) | :vacancy(_), none) =>
         round.strays.push(Stray { line, problem: :no_ward })
       (:only_fillers, _) => round.strays.push(Stray { line, problem: :not_understood })
       (:unknown, _) => {
@@ -171,7 +172,7 @@ pub fn parse(text: Str) -> Round {
 }
 
 // Whether it has only its month, notes and blank lines. With no heading, any other line is a stray.
-pub fn Round.is_empty(self) -> Bool { @wards.is_empty() and @strays.is_empty() }
+pub fn Round.nobody_went(self) -> Bool { @wards.is_empty() and @strays.is_empty() }
 
 // The lines that are about a house, in no particular order.
 pub fn Round.house_lines(self) -> List<(Address, Line)> {
@@ -184,8 +185,8 @@ pub fn Round.house_lines(self) -> List<(Address, Line)> {
     every entry in entries { result.has((address, entry.line)) }
   }
 
-  claim every address, marks in @vacancies {
-    every line in marks { result.has((address, line)) }
+  claim every address, vacancies in @vacancies {
+    every line in vacancies { result.has((address, line)) }
   }
 
   var lines = List<(Address, Line)>()
@@ -195,7 +196,7 @@ pub fn Round.house_lines(self) -> List<(Address, Line)> {
 
   for address, entries in @entries { lines.append(entries.map(entry => (address, entry.line))) }
 
-  for address, marks in @vacancies { lines.append(marks.map(line => (address, line))) }
+  for address, vacancies in @vacancies { lines.append(vacancies.map(line => (address, line))) }
 
   lines
 }

@@ -17,7 +17,7 @@ pub fn chars_where(is_wanted: fn(Char) -> Bool) -> List<Char> {
 }
 
 // The numbers of those lines, in ward 1, that mark house 12 empty.
-fn marks(lines: Str) -> List<Size> {
+fn vacancies(lines: Str) -> List<Size> {
   round = parse("month 2083-09\nward 1\n{lines}")
   found = round.vacancies.get(Address { ward: 1, house: 12 }) else return []
   found.map(line => line.number)
@@ -88,10 +88,11 @@ test "a line with only words such as \"house\" is named, and doesn't end its war
 expect parse("meter\nmonth 2083-09").strays.size == 1
 
 test "a line that marks a house empty doesn't compete with its others, or end the ward" {
-  mark = each("12 empty", "१२ खाली", "१२ घर खाली # कतार", "House no. 12: EMPTY", "12 meter empty")
+  vacancy =
+    each("12 empty", "१२ खाली", "१२ घर खाली # कतार", "House no. 12: EMPTY", "12 meter empty")
   other = each("", "12 4521", "12 locked", "12 45o1", "12 replaced 4600 0 15", "12 max 150")
-  lines = "{mark}\n{other}\n{mark}"
-  expect marks(lines) == [3, 5]
+  lines = "{vacancy}\n{other}\n{vacancy}"
+  expect vacancies(lines) == [3, 5]
   expect said(lines) == said(other)
 }
 

@@ -17,7 +17,7 @@ data TrueTariff { minimum: Paisa, bands: FewBands }
 data TruePayment { month: MonthNumber, house: HouseNumber, paisa: Paisa, is_typed_twice: Bool }
 
 // What each of three houses used, and whether its meter was read. The third is never marked empty.
-data BilledMonth { houses: [(TrueUse, Bool); 3], are_empty: [Bool; 2], new_tariff: TrueTariff? }
+data BilledMonth { houses: [(TrueUse, Bool); 3], are_vacant: [Bool; 2], new_tariff: TrueTariff? }
 
 type BilledMonths = List<BilledMonth> where 1 <= it.size <= 8
 
@@ -63,17 +63,17 @@ fn BilledHouse.live(
   edit self,
   used: Int,
   is_read: Bool,
-  is_empty: Bool,
+  is_vacant: Bool,
   in_force: TrueTariff,
 ) -> Text {
   @dial += used
   @unread += 1
   @tariffs.push(in_force)
   latest = @units.size
-  @units.push(if is_empty { 0 } else { @average })
-  if not is_empty { @occupied.insert(0, latest) }
+  @units.push(if is_vacant { 0 } else { @average })
+  if not is_vacant { @occupied.insert(0, latest) }
   if not is_read {
-    return if is_empty { "empty" } else { "estimated" }
+    return if is_vacant { "empty" } else { "estimated" }
   }
 
   months = replace(edit @unread, 0)
@@ -84,7 +84,7 @@ fn BilledHouse.live(
   if @occupied.is_empty() { @occupied = List.filled_by(months, back => latest - back) }
   for unit in 0..shown { @units[@occupied[unit % @occupied.size]] += 1 }
   @occupied.clear()
-  if is_empty { return "empty" }
+  if is_vacant { return "empty" }
   if months == 1 { "read" } else { "read over {months} months" }
 }
 
@@ -123,9 +123,9 @@ test "each month's bills are what the true use, tariffs and payments call for" (
         edit house = houses[index]
         (used, is_read) = month.houses[index]
         before = house.cost(at - opened)
-        is_empty = month.are_empty.get(index) == true
-        basis = house.live(used, is_read, is_empty, in_force[at])
-        if is_empty { text.add("{number} empty\n") }
+        is_vacant = month.are_vacant.get(index) == true
+        basis = house.live(used, is_read, is_vacant, in_force[at])
+        if is_vacant { text.add("{number} empty\n") }
         if is_read { text.add("{number} {(9950 + house.dial) % 10_000}\n") }
         own = paid.filter(payment => payment.house == number)
         paid_before = own.filter(payment => payment.month < at + 2).sum(payment => payment.paisa)

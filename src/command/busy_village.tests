@@ -29,7 +29,7 @@ data BusyMonth {
   typing: Typing,
   new_maximum: Limit?,
   new_meter: Fitting?,
-  is_empty: Bool,
+  is_vacant: Bool,
   reuses_line: Bool,
   is_reversed: Bool,
   is_devanagari: Bool,
@@ -107,7 +107,7 @@ fn BusyHouse.live(edit self, month: BusyMonth) -> List<Text> {
     lines.push("max {maximum}")
   }
 
-  if month.is_empty { lines.push("empty") }
+  if month.is_vacant { lines.push("empty") }
   if month.is_reversed { lines.reversed() } else { lines }
 }
 
@@ -121,7 +121,7 @@ fn BusyHouse.bill(edit self, month: BusyMonth) -> (Text, Bool) {
     :third_line_disagrees | :slip | :locked | :missed => false
   }
 
-  (estimate, basis): (Int, Str) = if month.is_empty {
+  (estimate, basis): (Int, Str) = if month.is_vacant {
     (0, "empty")
   } else {
     (min(@average, @maximum), "estimated")
