@@ -47,7 +47,7 @@ fn shares(units: Size, months: [Figure]) -> List<Size> {
 // What a household has been charged so far.
 data Tab {
   last_read: Month,
-  settled: i128 = 0,    // up to the last real reading
+  charged_to_last_reading: i128 = 0,
   unread: Size = 0,     // months since then
   estimated: i128 = 0,  // for those months together
 }
@@ -92,14 +92,14 @@ fn Tab.charge(self, months: [Figure], schedule: Schedule) -> Charge {
   }
 
   cost = @price(@unread, units, schedule)
-  Charge { units, basis, earlier: @settled + @estimated, cost, adjustment }
+  Charge { units, basis, earlier: @charged_to_last_reading + @estimated, cost, adjustment }
 }
 
 fn Tab.add(edit self, figure: Figure, charge: Charge) {
   if figure.is_read {
     self = Tab {
       last_read: Month { count: @last_read.count + @unread + 1 },
-      settled: charge.earlier + charge.cost + charge.adjustment,
+      charged_to_last_reading: charge.earlier + charge.cost + charge.adjustment,
     }
   } else {
     @unread += 1
@@ -110,7 +110,7 @@ fn Tab.add(edit self, figure: Figure, charge: Charge) {
 // Whether these are the units and the basis of the history's latest month.
 pub spec fn is_charged_on(units: Int, basis: Basis, history: History) -> Bool {
   figure = history.figures.last() else return false
-  months = history.figures[dues.settled(history.figures.size - 1, history)..]
+  months = history.figures[dues.months_to_last_reading(history.figures.size - 1, history)..]
   last_share = dues.share_among(figure.units, months, months.size - 1)
   units == (if figure.is_read { last_share } else { figure.units }) and match basis {
     :estimated => not figure.is_vacant and not figure.is_read
@@ -133,19 +133,19 @@ pub fn latest(history: History, schedule: Schedule) -> Charge {
   // dials show.
   claim if history.figures[months - 1].is_vacant {
     figure = history.figures[months - 1]
-    covered = months - dues.settled(months - 1, history)
+    covered = months - dues.months_to_last_reading(months - 1, history)
     result.units == 0 or (figure.is_read and result.units == (figure.units + covered - 1) / covered)
   }
 
   var tab = Tab { last_read: history.household.opened }
   last = history.figures.size - 1
   for done, figure in history.figures[..last] {
-    invariant done - tab.unread == dues.settled(done, history)
+    invariant done - tab.unread == dues.months_to_last_reading(done, history)
     invariant tab.last_read.count == history.household.opened.count + done - tab.unread
-    invariant tab.settled == dues.charged(done - tab.unread, history, schedule)
+    invariant tab.charged_to_last_reading == dues.charged(done - tab.unread, history, schedule)
 
     // The tab always holds all that has been charged.
-    invariant tab.settled + tab.estimated == dues.charged(done, history, schedule)
+    invariant tab.charged_to_last_reading + tab.estimated == dues.charged(done, history, schedule)
 
     tab.add(figure, tab.charge(history.figures[done - tab.unread..done + 1], schedule))
   }

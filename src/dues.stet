@@ -115,12 +115,12 @@ pub spec fn shares_cost(units: Int, first: Int, months: [Figure], schedule: Sche
 }
 
 // How many of the household's first `months` run up to the last real reading among them.
-pub spec fn settled(months: Int, history: History) -> Int {
+pub spec fn months_to_last_reading(months: Int, history: History) -> Int {
   claim 0 <= result <= max(months, 0)
 
   if months <= 0 { return 0 }
   if history.figures.get(months - 1)?.is_read == true { return months }
-  settled(months - 1, history)
+  months_to_last_reading(months - 1, history)
 }
 
 // All charges and adjustments in the household's first `months`. A real reading goes back to the
@@ -134,7 +134,7 @@ pub spec fn charged(months: Int, history: History, schedule: Schedule) -> Int {
     return charged(months - 1, history, schedule) + schedule.cost(opened + months, figure.units)
   }
 
-  last_read = settled(months - 1, history)
+  last_read = months_to_last_reading(months - 1, history)
   covered = history.figures[last_read..months]
   charged(last_read, history, schedule)
     + shares_cost(figure.units, opened + last_read + 1, covered, schedule)
@@ -160,6 +160,12 @@ pub proof fn new_tariff_spares_earlier_bills(
 
   if months > 0 {
     new_tariff_spares_earlier_bills(before, after, added, history, months - 1)
-    new_tariff_spares_earlier_bills(before, after, added, history, settled(months - 1, history))
+    new_tariff_spares_earlier_bills(
+      before,
+      after,
+      added,
+      history,
+      months_to_last_reading(months - 1, history),
+    )
   }
 }

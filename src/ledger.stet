@@ -97,7 +97,7 @@ pub spec fn Ledger.counts_as(self, said: Visit) -> Visit {
 // What all of a round's lines about one house come to.
 pub spec fn Ledger.visit_to(self, address: Address, typed: Round) -> Visit {
   entries = typed.entries.get(address) else return :missed
-  precedence.settled(entries.map(entry => @counts_as(entry.visit)))
+  precedence.outcome_of(entries.map(entry => @counts_as(entry.visit)))
 }
 
 pub spec fn Ledger.after_round(self, address: Address, typed: Round) -> Ledger {

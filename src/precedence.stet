@@ -15,7 +15,7 @@ spec fn is_unopposed(visit: Visit, visits: [Visit]) -> Bool {
 }
 
 // What the lines about one house come to.
-pub spec fn settled(visits: [Visit]) -> Visit {
+pub spec fn outcome_of(visits: [Visit]) -> Visit {
   if visits.is_empty() { return :missed }
   winner: Visit = visits.first_where(visit => is_unopposed(visit, visits)) else :conflicting
   hides_replacement = not account.reports_replacement(winner)
@@ -23,10 +23,10 @@ pub spec fn settled(visits: [Visit]) -> Visit {
   if hides_replacement { :garbled_replacement } else { winner }
 }
 
-// Settles what several lines about one house come to. Their order doesn't matter, since a second
+// Works out what several lines about one house come to. Their order doesn't matter, since a second
 // number is as likely to be a neighbor's, under the wrong house, as it is to be a correction.
 pub fn combine(visits: [Visit]) -> Visit {
-  claim result == settled(visits)
+  claim result == outcome_of(visits)
   claim if result is :seen(_, _) { visits.has(result) }
 
   // A number is used if the only other lines repeat it, or say that the door was locked.

@@ -53,14 +53,14 @@ data BusyHouse {
   // These are since its last real reading. `swap` is the old dial's end and the new one's start.
   months: Int = 0,
   declared: Int = 0,
-  unsettled: Int = 0,
+  unread_use: Int = 0,
   has_wrapped: Bool = false,
   swap: (Int, Int)? = none,
 }
 
 fn BusyHouse.run_meter(edit self, units: Int) {
   @used += units
-  @unsettled += units
+  @unread_use += units
   @dial += units
   if @dial >= 10.pow(@digits) {
     @dial -= 10.pow(@digits)
@@ -114,7 +114,7 @@ fn BusyHouse.live(edit self, month: BusyMonth) -> List<Text> {
 // Bills the month, and returns its row as far as the maximum, and whether the reading is real.
 fn BusyHouse.bill(edit self, month: BusyMonth) -> (Text, Bool) {
   @declared += @maximum
-  fits = @unsettled <= @declared
+  fits = @unread_use <= @declared
   is_real = match month.typing {
     :once | :twice_after_locked => fits
     :confirmed | :slip_then_confirmed => fits or not @has_wrapped
@@ -133,10 +133,10 @@ fn BusyHouse.bill(edit self, month: BusyMonth) -> (Text, Bool) {
     return ("{@ward} {@number} {use} {@billed} {@maximum} {basis}", false)
   }
 
-  average = @unsettled / @months
+  average = @unread_use / @months
   @billed_swap = @swap else @billed_swap
   @declared = 0
-  self = BusyHouse { ..self, average, months: 0, unsettled: 0, has_wrapped: false, swap: none }
+  self = BusyHouse { ..self, average, months: 0, unread_use: 0, has_wrapped: false, swap: none }
   ("{@ward} {@number} {@dial.zero_pad(@digits)} {use} {@used} {@maximum}", true)
 }
 
