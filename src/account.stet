@@ -34,6 +34,11 @@ pub data Use { units: Int, basis: Basis, is_vacant: Bool }
 // A well-formed replacement that wasn't believed, and the month of the round that first gave it.
 pub data DoubtedReplacement { change: Replacement, month: Month }
 
+// A replacement that was reported, and hasn't been believed.
+pub type Awaited =
+  | unclear                      // Its numbers aren't known, so any believed one settles it.
+  | doubted(DoubtedReplacement)  // Only the same one does, as any other may be of a later meter.
+
 pub type Account {
   pub readonly maximum: Maximum,
   pub readonly meter: Meter,                // as of the last real reading
@@ -43,17 +48,13 @@ pub type Account {
   pub readonly metered: Int = 0,            // all that the dials have shown
   pub readonly total: Int = 0,              // the sum of every month's use
 
-  // The latest replacement that was believed, however long ago.
-  pub readonly replacement: Replacement? = none,
+  // However long ago that was, typing it again is a repeat.
+  pub readonly latest_believed_replacement: Replacement? = none,
 
-  // A replacement was reported and not believed, so `meter` may no longer be the one on the wall.
-  pub readonly awaits_replacement: Bool = false,
-
-  // The one that's awaited, if its numbers are known. Any other may be of a later meter.
-  pub readonly doubted: DoubtedReplacement? = none,
+  // While there is one, `meter` may no longer be the one on the wall.
+  pub readonly awaited: Awaited? = none,
 }
   claim @total == @metered + @estimates.sum()
-  claim @doubted is none or @awaits_replacement
 
 pub fn Account.new(meter: Meter, maximum: Maximum) -> Account { Account { meter, maximum } }
 
@@ -87,7 +88,7 @@ fn is_same_change(first: Replacement, second: Replacement) -> Bool {
 // What one line counts as. The latest replacement, typed again, is just a plain reading.
 pub fn Account.interpret(self, said: Visit) -> Visit {
   if said is :seen(:replacement(change), is_confirmed) | :impossible_digits(change, is_confirmed)
-      and @replacement is some(latest)
+      and @latest_believed_replacement is some(latest)
       and is_same_change(change, latest) {
     return :seen(:reading(change.new_now), is_confirmed)
   }
@@ -97,13 +98,13 @@ pub fn Account.interpret(self, said: Visit) -> Visit {
 
 fn Account.assess(self, visit: Visit) -> Basis {
   if visit is :seen(:replacement(change), _)
-      and @doubted is some(awaited)
-      and not is_same_change(change, awaited.change) {
-    return :estimated(:different_replacement(awaited.month))
+      and @awaited is some(:doubted(first))
+      and not is_same_change(change, first.change) {
+    return :estimated(:different_replacement(first.month))
   }
 
   match visit {
-    :seen(:reading(_), _) if @awaits_replacement => :estimated(:unsettled_replacement)
+    :seen(:reading(_), _) if @awaited is not none => :estimated(:unsettled_replacement)
     :seen(sighting, is_confirmed) => match dial.judge(
       @meter,
       sighting,
@@ -121,6 +122,15 @@ fn Account.assess(self, visit: Visit) -> Basis {
   }
 }
 
+// Remembers a report of a new meter that wasn't believed. The first one with numbers is kept.
+fn Account.await_replacement(edit self, month: Month, report: Visit) {
+  if @awaited is some(:doubted(_)) { return }
+  @awaited = match report {
+    :seen(:replacement(change), _) => :doubted(DoubtedReplacement { change, month })
+    else => :unclear
+  }
+}
+
 // Call this once for each month, in order. `is_vacant` only stops an estimate: a real reading
 // counts in full, or its units would be lost.
 pub fn Account.close_month(edit self, month: Month, visit: Visit, is_vacant: Bool) -> Use {
@@ -134,24 +144,21 @@ pub fn Account.close_month(edit self, month: Month, visit: Visit, is_vacant: Boo
   claim (result.basis is :real(_))
     == (visit is :seen(sighting, is_confirmed)
       and dial.is_credible(before.meter, sighting, allowed, is_confirmed)
-      and match (sighting, before.doubted) {
-        (:reading(_), _) => not before.awaits_replacement
-        (:replacement(change), some(awaited)) => is_same_change(change, awaited.change)
-        (:replacement(_), none) => true
+      and match (sighting, before.awaited) {
+        (_, none) | (:replacement(_), some(:unclear)) => true
+        (:replacement(change), some(:doubted(first))) =>
+          change.old_final == first.change.old_final and change.new_start == first.change.new_start
+        (:reading(_), some(_)) => false
       })
 
-  // While a replacement is doubted, nothing is billed but one with its old end and new start.
-  claim if before.doubted is some(awaited) and result.basis is :real(_) {
-    visit is :seen(:replacement(change), _)
-      and change.old_final == awaited.change.old_final
-      and change.new_start == awaited.change.new_start
-  }
-
-  // The first one to be doubted is remembered until then, and none takes its place.
-  claim @doubted == match (result.basis, before.doubted, visit) {
+  // Only a believed replacement settles one that was reported. The first one to be doubted is
+  // remembered until then, and none takes its place.
+  claim @awaited == match (result.basis, before.awaited, visit) {
     (:real(_), _, _) => none
-    (_, none, :seen(:replacement(change), _)) => some(DoubtedReplacement { change, month })
-    else => before.doubted
+    (_, none | some(:unclear), :seen(:replacement(change), _)) =>
+      some(Awaited.doubted(DoubtedReplacement { change, month }))
+    (_, none, _) if reports_replacement(visit) => some(Awaited.unclear)
+    else => before.awaited
   }
 
   // With the estimates since the last real reading, a real one totals what the dials show.
@@ -178,16 +185,12 @@ pub fn Account.close_month(edit self, month: Month, visit: Visit, is_vacant: Boo
   // Each month's maximum counts once, and only until the next real reading.
   claim @declared == if result.basis is :real(_) { 0 } else { allowed }
 
-  // Only a believed replacement settles one that was reported.
-  claim @awaits_replacement
-    == (result.basis is :estimated(_) and (before.awaits_replacement or reports_replacement(visit)))
-
   // A replacement is remembered from when it's believed until another one is.
-  claim @replacement
+  claim @latest_believed_replacement
     == if result.basis is :real(_) and visit is :seen(:replacement(change), _) {
       some(change)
     } else {
-      before.replacement
+      before.latest_believed_replacement
     }
 
   basis = @assess(visit)
@@ -200,9 +203,8 @@ pub fn Account.close_month(edit self, month: Month, visit: Visit, is_vacant: Boo
       @declared = 0
       @metered += moved.units
       @total += units
-      @awaits_replacement = false
-      @doubted = none
-      if visit is :seen(:replacement(change), _) { @replacement = change }
+      @awaited = none
+      if visit is :seen(:replacement(change), _) { @latest_believed_replacement = change }
       Use { units, basis, is_vacant }
     }
     :estimated(_) => {
@@ -210,11 +212,7 @@ pub fn Account.close_month(edit self, month: Month, visit: Visit, is_vacant: Boo
       @estimates.push(units)
       @declared += @maximum
       @total += units
-      if reports_replacement(visit) { @awaits_replacement = true }
-      if @doubted is none and visit is :seen(:replacement(change), _) {
-        @doubted = DoubtedReplacement { change, month }
-      }
-
+      if reports_replacement(visit) { @await_replacement(month, visit) }
       Use { units, basis, is_vacant }
     }
   }

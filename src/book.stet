@@ -83,7 +83,7 @@ fn statement(household: Household, edit account: Account, typed: Round) -> State
 
   // The same change of meter is never billed twice running.
   claim if result.visit is :seen(:replacement(change), _)
-      and (old account).replacement is some(billed) {
+      and (old account).latest_believed_replacement is some(billed) {
     change.old_final != billed.old_final or change.new_start != billed.new_start
   }
 

@@ -32,9 +32,9 @@ pub spec fn of(account: Account) -> Ledger {
     unread: account.estimates.size,
     estimated: account.estimates.sum(),
     declared: account.declared,
-    awaits_replacement: account.awaits_replacement,
-    replacement: account.replacement,
-    doubted: account.doubted,
+    awaits_replacement: account.awaited is not none,
+    replacement: account.latest_believed_replacement,
+    doubted: if account.awaited is some(:doubted(first)) { some(first) } else { none },
   }
 }
 

@@ -47,7 +47,7 @@ fn expectation(row: Statement) -> Text {
   meter = row.before.meter
   months = (row.before.estimates.size + 1).with_noun("month", "months")
   last = meter.face(meter.shows)
-  if row.before.awaits_replacement or account.reports_replacement(row.visit) {
+  if row.before.awaited is not none or account.reports_replacement(row.visit) {
     return "The old meter was last read {months} ago, at {last}."
   }
 
@@ -93,7 +93,7 @@ fn details(row: Statement, reason: Reason) -> List<Text> {
   }
 
   lines.push(expectation(row))
-  if row.before.awaits_replacement {
+  if row.before.awaited is not none {
     lines.push("If it wasn't replaced, correct the earlier round that says it was.")
   }
 
