@@ -1,7 +1,7 @@
 // What each household's account has to hold after each month, going by the rounds alone. Only
 // claims use this. It's kept apart from the code that it checks, so that one slip can't change
 // both.
-import ./account { Account, DoubtedReplacement, Visit }
+import ./account { Account, Awaited, DoubtedReplacement, Visit }
 import ./dial { Meter, Replacement, Sighting }
 import ./month { Month }
 import ./precedence
@@ -16,9 +16,8 @@ pub spec data Ledger {
   unread: Int = 0,     // months since then
   estimated: Int = 0,  // for those months together
   declared: Int = 0,   // the sum of those months' own maximums
-  awaits_replacement: Bool = false,
-  replacement: Replacement? = none,     // the latest that was believed
-  doubted: DoubtedReplacement? = none,  // the earliest since the last real reading
+  latest_believed_replacement: Replacement? = none,
+  awaited: Awaited? = none,
 }
 
 pub spec fn Ledger.total(self) -> Int { @metered + @estimated }
@@ -32,17 +31,16 @@ pub spec fn of(account: Account) -> Ledger {
     unread: account.estimates.size,
     estimated: account.estimates.sum(),
     declared: account.declared,
-    awaits_replacement: account.awaited is not none,
-    replacement: account.latest_believed_replacement,
-    doubted: if account.awaited is some(:doubted(first)) { some(first) } else { none },
+    latest_believed_replacement: account.latest_believed_replacement,
+    awaited: account.awaited,
   }
 }
 
 // Whether a sighting starts from the meter that was last read, as far as the rounds can tell.
 pub spec fn Ledger.knows_meter(self, sighting: Sighting) -> Bool {
-  :replacement(change) = sighting else return not @awaits_replacement
-  awaited = @doubted else return true
-  change.old_final == awaited.change.old_final and change.new_start == awaited.change.new_start
+  :replacement(change) = sighting else return @awaited is none
+  some(:doubted(first)) = @awaited else return true
+  change.old_final == first.change.old_final and change.new_start == first.change.new_start
 }
 
 pub spec fn Ledger.after_visit(self, month: Month, visit: Visit, is_vacant: Bool) -> Ledger {
@@ -66,7 +64,10 @@ pub spec fn Ledger.after_visit(self, month: Month, visit: Visit, is_vacant: Bool
       meter,
       metered: @metered + shown,
       average: shown / months,
-      replacement: if sighting is :replacement(change) { some(change) } else { @replacement },
+      latest_believed_replacement: match sighting {
+        :replacement(change) => some(change)
+        :reading(_) => @latest_believed_replacement
+      },
     }
   }
 
@@ -75,10 +76,11 @@ pub spec fn Ledger.after_visit(self, month: Month, visit: Visit, is_vacant: Bool
     unread: months,
     estimated: if is_vacant { @estimated } else { @estimated + min(@average, @maximum) },
     declared,
-    awaits_replacement: @awaits_replacement or account.reports_replacement(visit),
-    doubted: match (@doubted, visit) {
-      (none, :seen(:replacement(change), _)) => some(DoubtedReplacement { change, month })
-      else => @doubted
+    awaited: match (@awaited, visit) {
+      (some(:doubted(_)), _) => @awaited
+      (_, :seen(:replacement(change), _)) => some(:doubted(DoubtedReplacement { change, month }))
+      _ if account.reports_replacement(visit) => some(:unclear)
+      else => @awaited
     },
   }
 }
@@ -86,8 +88,8 @@ pub spec fn Ledger.after_visit(self, month: Month, visit: Visit, is_vacant: Bool
 // A line with the old end and the new start of the latest replacement reads its third number.
 pub spec fn Ledger.counts_as(self, said: Visit) -> Visit {
   if said is :seen(:replacement(change), is_confirmed) | :impossible_digits(change, is_confirmed)
-      and @replacement?.old_final == change.old_final
-      and @replacement?.new_start == change.new_start {
+      and @latest_believed_replacement?.old_final == change.old_final
+      and @latest_believed_replacement?.new_start == change.new_start {
     :seen(:reading(change.new_now), is_confirmed)
   } else {
     said
@@ -145,18 +147,18 @@ pub spec fn replacement_in(month: Int, household: Household, rounds: [Round]) ->
 pub proof fn doubt_holds_back_other_meters(
   household: Household,
   rounds: [Round],
-  awaited: DoubtedReplacement,
+  doubted: DoubtedReplacement,
   latest: Int,
 ) {
-  spec first = awaited.month.count
+  spec first = doubted.month.count
 
   require household.opened.count < first <= latest
-  require at_end_of(first - 1, household, rounds).doubted is none
-  require replacement_in(first, household, rounds) == awaited.change
+  require at_end_of(first - 1, household, rounds).awaited is not some(:doubted(_))
+  require replacement_in(first, household, rounds) == doubted.change
   require at_end_of(first, household, rounds).unread > 0
   require every month in first + 1..=latest {
     if replacement_in(month, household, rounds) is some(other) {
-      other.old_final != awaited.change.old_final or other.new_start != awaited.change.new_start
+      other.old_final != doubted.change.old_final or other.new_start != doubted.change.new_start
     }
   }
 
@@ -165,9 +167,9 @@ pub proof fn doubt_holds_back_other_meters(
   spec before = at_end_of(first - 1, household, rounds)
   spec after = at_end_of(latest, household, rounds)
   claim after.metered == before.metered and after.meter == before.meter
-  claim after.doubted == awaited and after.awaits_replacement
+  claim after.awaited == some(:doubted(doubted))
 
   if latest > first {
-    doubt_holds_back_other_meters(household, rounds, awaited, latest - 1)
+    doubt_holds_back_other_meters(household, rounds, doubted, latest - 1)
   }
 }
