@@ -6,6 +6,7 @@ import ./placing
 import ./precedence
 import ./register { Address, Household }
 import ./round { Line, Round, Stray }
+import ./sequence
 
 // One household's month.
 pub data Statement {
@@ -18,46 +19,6 @@ pub data Statement {
 }
 
 pub data Page { month: Month, statements: List<Statement> }
-
-pub type BadSequence = repeated(Month) | missing(Month)
-
-pub BadSequence is Shown {
-  fn text(self) -> Text {
-    match self {
-      :repeated(month) => "there are two rounds for {month}"
-      :missing(month) => "there's no round for {month}. Give one for every month since the "
-        + "register's earliest opening reading. If nobody went, a file with just the month will do"
-    }
-  }
-}
-
-fn is_open(household: Household, month: Month) -> Bool { household.opened.count < month.count }
-
-// A round that was left off the command line would have its use billed again in the next one, and
-// a mistyped year would allow years of use. So the sorted months must run without a gap.
-fn check_sequence(households: [Household], months: [Month]) {
-  claim if succeeds {
-    every at, month in months { month.count == months[0].count + at }
-  }
-
-  claim succeeds
-    == (months.is_empty()
-      or ((every at in 1..months.size { months[at].count == months[at - 1].count + 1 })
-        and every household in households { months[0].count <= household.opened.count + 1 }))
-
-  if households.min_by(household => household.opened.count) is some(earliest) {
-    start = earliest.opened.next()
-    if months.first() is some(first) and first.count > start.count {
-      fail BadSequence.missing(start)
-    }
-  }
-
-  for at in 1..months.size {
-    if months[at] == months[at - 1] { fail BadSequence.repeated(months[at]) }
-    due = months[at - 1].next()
-    if months[at] != due { fail BadSequence.missing(due) }
-  }
-}
 
 // Whether a statement gives the figures of a month that took the ledger from `before` to `after`.
 pub spec fn Statement.shows(self, before: Ledger, after: Ledger) -> Bool {
@@ -141,7 +102,7 @@ fn close_round(households: [Household], edit accounts: [Account], typed: Round) 
 
   var statements = List<Statement>()
   for at, household in households {
-    if is_open(household, typed.month) {
+    if household.is_open_in(typed.month) {
       statements.push(statement(household, edit accounts[at], typed))
     }
   }
@@ -149,55 +110,10 @@ fn close_round(households: [Household], edit accounts: [Account], typed: Round) 
   Page { month: typed.month, statements }
 }
 
-// Whether there's one round for each month, from early enough for every household to the latest.
-spec fn is_unbroken(households: [Household], rounds: [Round]) -> Bool {
-  rounds.all_distinct(typed => typed.month.count)
-    and (every household in households {
-      any typed in rounds { typed.month.count <= household.opened.count + 1 }
-    })
-    and every earlier in rounds {
-      every later in rounds {
-        if earlier.month.count < later.month.count {
-          any next in rounds { next.month.count == earlier.month.count + 1 }
-        }
-      }
-    }
-}
-
-// Returns the rounds from the earliest to the latest.
-fn in_sequence(households: [Household], take rounds: List<Round>) -> List<Round> {
-  require not rounds.is_empty()
-  claim succeeds == is_unbroken(households, old rounds)
-  claim if succeeds { is_permutation(result, old rounds) }
-  claim if succeeds {
-    every household in households { result[0].month.count <= household.opened.count + 1 }
-  }
-
-  claim if succeeds {
-    every at, typed in result {
-      typed.month.count == result[0].month.count + at
-        and identical(ledger.round_for(typed.month.count, old rounds), some(typed))
-    }
-  }
-
-  spec given = rounds
-  rounds.sort_by(typed => typed.month.count)
-  check_sequence(households, rounds.map(typed => typed.month))
-
-  // The sorted rounds are one a month, so the ledger's search by month finds the same ones.
-  spec first = rounds[0].month.count
-  prove every at, typed in rounds { identical(ledger.round_for(first + at, given), some(typed)) }
-  prove every at in 1..rounds.size {
-    any next in given { next.month.count == first + at }
-  }
-
-  rounds
-}
-
 // Returns the page for the latest month. The rounds may be in any order.
 pub fn latest_page(households: [Household], take rounds: List<Round>) -> Page {
   require not rounds.is_empty()
-  claim succeeds == is_unbroken(households, old rounds)
+  claim succeeds == sequence.is_unbroken(households, old rounds)
   claim if succeeds {
     result.statements.map(each_one => each_one.household)
       == households.filter(household => household.opened.count < result.month.count)
@@ -236,7 +152,7 @@ pub fn latest_page(households: [Household], take rounds: List<Round>) -> Page {
   }
 
   spec given = rounds
-  sorted = in_sequence(households, rounds)
+  sorted = sequence.in_order(households, rounds)
   spec first = sorted[0].month.count
   var accounts = households.map(household => Account(household.meter, household.maximum))
   latest = sorted.size - 1
@@ -285,7 +201,7 @@ fn figure(use: Use) -> Figure {
 // Like latest_page, but keeps every month's figure.
 pub fn archive(households: [Household], take rounds: List<Round>) -> Archive {
   require not rounds.is_empty()
-  claim succeeds == is_unbroken(households, old rounds)
+  claim succeeds == sequence.is_unbroken(households, old rounds)
   claim if succeeds {
     result.histories.map(history => history.household)
       == households.filter(household => household.opened.count < result.month.count)
@@ -304,11 +220,11 @@ pub fn archive(households: [Household], take rounds: List<Round>) -> Archive {
   }
 
   spec given = rounds
-  sorted = in_sequence(households, rounds)
+  sorted = sequence.in_order(households, rounds)
   month = sorted[sorted.size - 1].month
   var histories = List<History>()
   for household in households {
-    if not is_open(household, month) { continue }
+    if not household.is_open_in(month) { continue }
     var account = Account(household.meter, household.maximum), figures = List<Figure>()
     for done, typed in sorted.last_items(month.count - household.opened.count) {
       invariant ledger.of(account)
@@ -355,7 +271,8 @@ pub fn left_out(households: [Household], typed: Round) -> List<Stray> {
     typed.strays.has(stray) or lacks_account(stray.line, typed, households)
   }
 
-  is_open_at = Map.of(households, household => (household.address, is_open(household, typed.month)))
+  is_open_at =
+    Map.of(households, household => (household.address, household.is_open_in(typed.month)))
   prove every address: Address {
     (is_open_at.get(address) == true) == has_account(address, typed.month, households)
   }
@@ -419,7 +336,7 @@ pub fn wards_without_heading(households: [Household], typed: Round) -> List<Size
   var wards = Set<Size>()
   for household in households {
     ward = household.address.ward
-    if is_open(household, typed.month) and not typed.wards.has(ward) { wards.add(ward) }
+    if household.is_open_in(typed.month) and not typed.wards.has(ward) { wards.add(ward) }
   }
 
   wards.keys()

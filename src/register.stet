@@ -14,6 +14,9 @@ pub Address is Shown {
 // `meter` is the opening reading, which was taken in the month `opened`.
 pub data Household { address: Address, name: Text, maximum: Maximum, opened: Month, meter: Meter }
 
+// A household has a figure and a bill for each month after that of its opening reading.
+pub fn Household.is_open_in(self, month: Month) -> Bool { @opened.count < month.count }
+
 const columns: List<Text> = ["ward", "house", "name", "digits", "max", "opened", "reading"]
 
 fn household(row: Row) -> Household {
