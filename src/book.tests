@@ -1,6 +1,6 @@
 import ./fixtures { households_of }
 
-fn village() -> List<Household> {
+pub fn village() -> List<Household> {
   households_of("""
     2,1,Sita,4,100,2083-11,9950
     1,1,Ram,4,100,2083-11,100
@@ -143,24 +143,12 @@ test "every month needs exactly one round" {
   expect (figures(rounds) catch e { "{e}" }).starts_with(complaint)
 }
 
-test "lines that reach no account are listed" {
-  typed = round.parse("month 2083-12\nward 1\n9 5\n1 130\n2 5\n9 6\ntea")
-  expect left_out(village(), typed).map(stray => (stray.line.number, stray.problem))
-    == [(3, :unknown_house), (5, :not_open_yet), (6, :unknown_house), (7, :not_understood)]
-}
-
 test "a new maximum holds from its round on, and leaves earlier months alone" {
   over = "month 2083-12\nward 2\n1 0080"
   expect figures([over]).starts_with("Sita 0/0")
   expect figures([over + "\n१ सीमा १३०"]).starts_with("Sita 130/130")
   expect figures([over + "\n1 max 130", "month 2084-01\nward 2\n1 210"]).starts_with("Sita 130/260")
   expect figures([chait, baisakh + "\n1 max 35"]).starts_with("Sita 35/75")
-}
-
-test "a maximum that can't be used is listed" {
-  typed = round.parse("month 2083-12\nward 1\n9 max 5\n1 max 50\n1 max 50\n1 max 60")
-  expect left_out(village(), typed).map(stray => (stray.line.number, stray.problem))
-    == [(3, :unknown_house), (6, :second_maximum)]
 }
 
 test "a lower maximum limits a rollover, in its own round and in later ones" {
@@ -174,18 +162,6 @@ test "a lower maximum limits a rollover, in its own round and in later ones" {
 test "a replacement has to fit the sum of each month's own maximum" {
   expect sita_after(["1 locked", "1 max 1000\n1 replaced 9950 0 1100"]) == "1100/1100"
   expect sita_after(["1 locked", "1 max 1000\n1 replaced 9950 0 1101"]) == "0/0"
-}
-
-test "a maximum that's repeated for an unknown house is listed each time" {
-  typed = round.parse("month 2083-12\nward 1\n9 max 5\n9 max 5")
-  expect left_out(village(), typed).map(stray => (stray.line.number, stray.problem))
-    == [(3, :unknown_house), (4, :unknown_house)]
-}
-
-test "a mark of an empty house that reaches no account is listed" {
-  typed = round.parse("month 2083-12\n1 empty\nward 1\n9 empty\n1 empty\n2 empty\n9 empty")
-  expect left_out(village(), typed).map(stray => (stray.line.number, stray.problem))
-    == [(2, :no_ward), (4, :unknown_house), (6, :not_open_yet), (7, :unknown_house)]
 }
 
 test "nothing is estimated for an empty month, whatever else its round says" {

@@ -6,6 +6,7 @@ import io
 import system
 import ./bills
 import ./book
+import ./omissions
 import ./payments { Receipts }
 import ./register { Household }
 import ./report
@@ -56,7 +57,7 @@ fn warn_of_strays(households: [Household], files: [cli.File], rounds: [Round]) -
   latest = rounds.find_max_by(typed => typed.month.count)
   var has_strays = false
   for at, typed in rounds {
-    strays = book.left_out(households, typed)
+    strays = omissions.left_out(households, typed)
     if strays.is_empty() { continue }
     name = files[at].text()
     if at != latest {
@@ -77,7 +78,7 @@ fn warn_of_strays(households: [Household], files: [cli.File], rounds: [Round]) -
 fn warn_of_lost_headings(households: [Household], files: [cli.File], rounds: [Round]) -> Bool {
   latest = rounds.find_max_by(typed => typed.month.count) else panic("there's at least one round")
   name = files[latest].text()
-  wards = book.wards_without_heading(households, rounds[latest])
+  wards = omissions.wards_without_heading(households, rounds[latest])
   for ward in wards {
     warn("{name}: no heading for ward {ward}, so its readings may have gone to another ward")
   }
