@@ -51,10 +51,15 @@ fn warn(message: Str) { Log.line("meterbook: {system.unquoted_line(message)}") }
 
 // Names each line that the latest round leaves out, and returns whether there were any. Earlier
 // rounds have been billed and can't always be mended, so each of those only gets a count.
-fn warn_of_strays(households: [Household], files: [cli.File], rounds: [Round]) -> Bool {
+// `latest` is the latest round's position.
+fn warn_of_strays(
+  households: [Household],
+  files: [cli.File],
+  rounds: [Round],
+  latest: Size,
+) -> Bool {
   proved require households.all_distinct(household => household.address)
 
-  latest = rounds.find_max_by(typed => typed.month.count)
   var has_strays = false
   for at, typed in rounds {
     strays = omissions.left_out(households, typed)
@@ -75,10 +80,9 @@ fn warn_of_strays(households: [Household], files: [cli.File], rounds: [Round]) -
 }
 
 // Names each ward that the latest round has no heading for, and returns whether there were any.
-fn warn_of_lost_headings(households: [Household], files: [cli.File], rounds: [Round]) -> Bool {
-  latest = rounds.find_max_by(typed => typed.month.count) else panic("there's at least one round")
-  name = files[latest].text()
-  wards = omissions.wards_without_heading(households, rounds[latest])
+fn warn_of_lost_headings(households: [Household], file: cli.File, latest: Round) -> Bool {
+  name = file.text()
+  wards = omissions.wards_without_heading(households, latest)
   for ward in wards {
     warn("{name}: no heading for ward {ward}, so its readings may have gone to another ward")
   }
@@ -127,8 +131,9 @@ fn run(options: Options) -> u8 {
     rounds.push(round.parse(read_file(file)) catch Invalid(problem) { fail refusal(file, problem) })
   }
 
-  has_strays = warn_of_strays(households, options.rounds, rounds)
-  has_lost_headings = warn_of_lost_headings(households, options.rounds, rounds)
+  latest = rounds.find_max_by(typed => typed.month.count) else panic("there's at least one round")
+  has_strays = warn_of_strays(households, options.rounds, rounds, latest)
+  has_lost_headings = warn_of_lost_headings(households, options.rounds[latest], rounds[latest])
   output = render(options, households, rounds)
   io.write_stdout(output) catch e {
     return io.report(3, "meterbook: the output is incomplete: {e}")
