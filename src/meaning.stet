@@ -22,7 +22,7 @@ pub fn of(typed: Str) -> Meaning {
   if month_heading(tokens) is some(named) { return :month(named) }
   if ward_heading(tokens) is some(ward) { return :ward(ward) }
   if exact_line(phrase) is some(exact) { return exact }
-  if garbled_report(phrase, typed) is some(report) { return report }
+  if garbled_report(phrase) is some(report) { return report }
   house = house_number(tokens) else return :unknown
   if tokens.has(:keyword(:locked)) {
     return :visit(house, :locked, ends_ward: has_heading_after_locked(tokens))
@@ -130,13 +130,13 @@ fn house_with_new_meter(phrase: Phrase) -> Size? {
 
 // Reads any other report of a new meter. It has to reach its house even if it may hide a heading,
 // or the new meter would be compared with the old one.
-fn garbled_report(phrase: Phrase, typed: Str) -> Meaning? {
+fn garbled_report(phrase: Phrase) -> Meaning? {
   if house_with_new_meter(phrase) is some(house) {
     return :visit(house, :garbled_replacement, ends_ward: mentions_ward(phrase))
   }
 
   // A mark such as ? may show doubt, so no number is read past one. But it can't hide a report.
-  unmarked = try words.read(try words.without_marks(typed))
+  unmarked = try words.read(try phrase.unmarked)
   house = try house_with_new_meter(unmarked)
   :visit(house, :garbled_replacement, ends_ward: mentions_ward(phrase) or mentions_ward(unmarked))
 }

@@ -152,16 +152,33 @@ fn names_meter(word: Str, before: [Char]) -> Bool {
   word.starts_with("one") and before.last() == ' ' and key_of(before.last_items(4)).ends_with("new")
 }
 
-// All that's needed to understand a line. Fillers aren't among its tokens, so the two things that
-// they can say are kept beside those.
+fn is_letter_or_digit(c: Char) -> Bool {
+  unicode.is_letter(c) or unicode.category(c) is :decimal_number | :letter_number | :other_number
+}
+
+// Whether this is something like ? or *, which `split` takes for a letter. A vowel sign does
+// belong to its word, but a visarga is often typed for a colon.
+fn is_mark(c: Char) -> Bool {
+  if is_separator(c) or is_letter_or_digit(c) { return false }
+  c == 'ः' or unicode.category(c) is not :nonspacing_mark | :spacing_mark
+}
+
+fn without_marks(chars: [Char]) -> Text {
+  parts = chars.split_where(c => is_mark(c) or c.is_space())
+  parts.filter(part => not part.is_empty()).map(part => key_of(part)).join(" ")
+}
+
+// All that's needed to understand a line. Fillers aren't among its tokens, so what they can say is
+// kept beside those.
 pub data Phrase {
   tokens: List<Token> = [],
   says_no: Bool = false,  // after a number, since before any it's short for "number"
   mentions_meter: Bool = false,
+  unmarked: Text? = none,  // the line with spaces in place of its marks, if it has any
 }
 
 fn split(chars: [Char]) -> Phrase {
-  var phrase = Phrase {}, has_number = false, end: Size = 0
+  var phrase = Phrase {}, has_number = false, has_mark = false, end: Size = 0
   for at in 0..chars.size {
     kind = kind_at(chars, at)
     if at + 1 < chars.size and kind_at(chars, at + 1) == kind { continue }
@@ -172,40 +189,23 @@ fn split(chars: [Char]) -> Phrase {
     if found is :word(word) {
       if word == "no" and has_number { phrase.says_no = true }
       if names_meter(word, chars[..start]) { phrase.mentions_meter = true }
+      if chars[start..end].any(c => is_mark(c)) { has_mark = true }
       if is_filler(word) { continue }
     }
 
     phrase.tokens.push(found)
   }
 
+  if has_mark { phrase.unmarked = without_marks(chars) }
   phrase
 }
 
 pub fn tokens(text: Str) -> List<Token> { split(chars_to_read(text)).tokens }
 
-fn is_letter_or_digit(c: Char) -> Bool {
-  unicode.is_letter(c) or unicode.category(c) is :decimal_number | :letter_number | :other_number
-}
-
 // Returns none for a blank line, which has no letter or digit of any script outside its note.
 pub fn read(line: Str) -> Phrase? {
   chars = chars_to_read(line)
   if chars.any(c => is_letter_or_digit(c)) { split(chars) } else { none }
-}
-
-// Whether this is something like ? or *, which `read` takes for a letter. A vowel sign does belong
-// to its word, but a visarga is often typed for a colon.
-fn is_mark(c: Char) -> Bool {
-  if is_separator(c) or is_letter_or_digit(c) { return false }
-  c == 'ः' or unicode.category(c) is not :nonspacing_mark | :spacing_mark
-}
-
-// The line with spaces in place of its marks, or none if it has no mark.
-pub fn without_marks(line: Str) -> Text? {
-  chars = chars_to_read(line)
-  if not chars.any(c => is_mark(c)) { return none }
-  parts = chars.split_where(c => is_mark(c) or c.is_space())
-  parts.filter(part => not part.is_empty()).map(part => key_of(part)).join(" ")
 }
 
 // Reads text that's just one number.
