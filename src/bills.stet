@@ -1,5 +1,5 @@
 // Sets each household's charges against its payments.
-import ./book { Archive, History }
+import ./book { Book, History }
 import ./charges { Basis }
 import ./dues
 import ./money { Rupees, in_rupees }
@@ -74,28 +74,28 @@ fn check_tariffs(histories: [History], schedule: Schedule) {
   if not schedule.covers(month) { fail NoTariff { month } }
 }
 
-// The latest month's bills, in the archive's order.
-pub fn draw_up(archive: Archive, schedule: Schedule, receipts: Receipts) -> List<Bill> {
-  claim if succeeds { result.size == archive.histories.size }
+// The latest month's bills, in the book's order.
+pub fn draw_up(book: Book, schedule: Schedule, receipts: Receipts) -> List<Bill> {
+  claim if succeeds { result.size == book.histories.size }
   claim if succeeds {
-    every at, history in archive.histories {
+    every at, history in book.histories {
       address = history.household.address
       result[at].is_right(
         history,
         schedule,
-        payments.paid_before(archive.month, address, receipts.by_number.values()),
-        payments.paid_in(archive.month, address, receipts.by_number.values()),
+        payments.paid_before(book.month, address, receipts.by_number.values()),
+        payments.paid_in(book.month, address, receipts.by_number.values()),
       )
     }
   }
 
   // No month is free for want of a tariff.
   claim (fails NoTariff)
-    == any history in archive.histories { not schedule.covers(history.household.opened.next()) }
+    == any history in book.histories { not schedule.covers(history.household.opened.next()) }
 
-  check_tariffs(archive.histories, schedule)
-  paid = receipts.by_house(archive.month)
-  archive.histories.map(
+  check_tariffs(book.histories, schedule)
+  paid = receipts.by_house(book.month)
+  book.histories.map(
     history => bill(history, schedule, paid.get(history.household.address) else Paid {})
   )
 }

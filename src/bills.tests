@@ -10,7 +10,7 @@ fn village_bills(tariffs: Str, receipts: Str = "") -> List<Bill> {
     """)
   rounds = ["month 2083-07", "month 2083-08", "month 2083-09\nward 1\n1 30\n2 10"]
   draw_up(
-    book.archive(households, rounds.map(text => round.parse(text))),
+    book.replay(households, rounds.map(text => round.parse(text))),
     tariff.parse(tariff_heading + tariffs),
     payments.parse(receipts_heading + receipts, households),
   )

@@ -17,7 +17,18 @@ pub data Statement {
   total: Int,  // all of its use since the opening reading
 }
 
-pub data Page { month: Month, statements: List<Statement> }
+// What one month gives the bills. `units` is all that the dials show since the last real reading if
+// the month `is_read`, and otherwise its estimate. An empty house may be read like any other, but
+// nothing is estimated for it.
+pub data Figure { units: Size, is_read: Bool, is_vacant: Bool }
+  where is_read or not is_vacant or units == 0
+
+// `figures` has one for each month since the household opened, oldest first.
+pub data History { household: Household, figures: List<Figure> }
+
+// `month` is the latest round's. Each household that's open by then has a statement of that month,
+// for the use table and the list to visit again, and a history, for its bill.
+pub data Book { month: Month, statements: List<Statement>, histories: List<History> }
 
 // Whether a statement gives the figures of a month that took the ledger from `before` to `after`.
 pub spec fn Statement.shows(self, before: Ledger, after: Ledger) -> Bool {
@@ -69,56 +80,100 @@ fn statement(household: Household, edit account: Account, typed: Round) -> State
   Statement { household, before, lines, visit, use, total: account.total }
 }
 
-// `accounts` has an account for each household, in the same order.
-fn close_round(households: [Household], edit accounts: [Account], typed: Round) -> Page {
-  require accounts.size == households.size
+// Whether this is the figure of a month that took the ledger from `before` to `after`.
+spec fn Figure.shows(self, before: Ledger, after: Ledger) -> Bool {
+  if @is_read {
+    after.unread == 0 and @units == after.metered - before.metered
+  } else {
+    after.unread > 0 and @units == after.total() - before.total()
+  }
+}
 
+// Whether this is the figure that the rounds call for, `at` months after the household's first.
+spec fn Figure.is_right(self, at: Int, household: Household, rounds: [Round]) -> Bool {
+  before = ledger.at_end_of(household.opened.count + at, household, rounds)
+  after = ledger.at_end_of(household.opened.count + at + 1, household, rounds)
+  @is_vacant == ledger.is_vacant_in(household.opened.count + at + 1, household, rounds)
+    and @shows(before, after)
+}
+
+fn figure(use: Use) -> Figure {
+  match use.basis {
+    :real(moved) => Figure { units: moved.units, is_read: true, is_vacant: use.is_vacant }
+    :estimated(_) => Figure { units: Size(use.units), is_read: false, is_vacant: use.is_vacant }
+  }
+}
+
+// A household's pages in the book: its account, and its figures so far.
+data Folio { household: Household, account: Account, figures: List<Figure> = [] }
+
+// Whether a folio holds what the rounds call for, up to the end of the month with this count.
+spec fn Folio.is_right(self, month: Int, rounds: [Round]) -> Bool {
+  ledger.of(@account) == ledger.at_end_of(month, @household, rounds)
+    and @figures.size == max(month - @household.opened.count, 0)
+    and every at, found in @figures { found.is_right(at, @household, rounds) }
+}
+
+// Enters a round in the folio of each household that's open, and returns their statements.
+fn close_round(edit folios: [Folio], typed: Round) -> List<Statement> {
   // Each open household has one statement, in walking order.
-  claim result.statements.map(each_one => each_one.household)
-    == households.filter(household => household.opened.count < typed.month.count)
-  claim result.month == typed.month
+  claim result.map(row => row.household) == (old folios)
+    .map(folio => folio.household)
+    .filter(household => household.opened.count < typed.month.count)
 
   // Each account gets its own house's lines, once it's open.
-  claim every at, household in households {
-    before = ledger.of(old accounts[at])
-    ledger.of(accounts[at])
-      == if household.opened.count < typed.month.count {
-        before.after_round(household.address, typed)
-      } else {
-        before
-      }
-  }
-
-  claim every row in result.statements {
-    any at, household in households {
-      row.household == household and row.shows(ledger.of(old accounts[at]), ledger.of(accounts[at]))
+  claim every at, folio in folios {
+    earlier = old folios[at]
+    before = ledger.of(earlier.account)
+    address = earlier.household.address
+    if earlier.household.opened.count < typed.month.count {
+      folio.household == earlier.household
+        and ledger.of(folio.account) == before.after_round(address, typed)
+        and folio.figures.size == earlier.figures.size + 1
+        and folio.figures[..earlier.figures.size] == earlier.figures
+        and folio.figures[earlier.figures.size].shows(before, ledger.of(folio.account))
+        and folio.figures[earlier.figures.size].is_vacant == typed.vacancies.has(address)
+    } else {
+      folio == earlier
     }
   }
 
-  claim every row in result.statements {
+  claim every row in result {
+    any at, folio in folios {
+      row.household == folio.household
+        and row.shows(ledger.of(old folios[at].account), ledger.of(folio.account))
+    }
+  }
+
+  claim every row in result {
     row.use.is_vacant == typed.vacancies.has(row.household.address)
   }
 
   var statements = List<Statement>()
-  for at, household in households {
-    if household.is_open_in(typed.month) {
-      statements.push(statement(household, edit accounts[at], typed))
-    }
+  for edit folio in folios {
+    if not folio.household.is_open_in(typed.month) { continue }
+    row = statement(folio.household, edit folio.account, typed)
+    folio.figures.push(figure(row.use))
+    statements.push(row)
   }
 
-  Page { month: typed.month, statements }
+  statements
 }
 
-// Returns the page for the latest month. The rounds may be in any order.
-pub fn latest_page(households: [Household], take rounds: List<Round>) -> Page {
+// Plays the rounds through each household's account, from its opening month to the latest. The
+// rounds may be in any order.
+pub fn replay(households: [Household], take rounds: List<Round>) -> Book {
   require not rounds.is_empty()
   claim succeeds == sequence.is_unbroken(households, old rounds)
+
+  // Each open household has one statement and one history, in walking order.
   claim if succeeds {
-    result.statements.map(each_one => each_one.household)
-      == households.filter(household => household.opened.count < result.month.count)
+    open = households.filter(household => household.opened.count < result.month.count)
+    result.statements.map(row => row.household) == open
+      and result.histories.map(history => history.household) == open
   }
 
-  // The page is for the latest round, and no household has a month without one.
+  // The book is for the latest round, and no household has a month without one.
   claim if succeeds {
     (any typed in old rounds { typed.month == result.month })
       and every typed in old rounds { typed.month.count <= result.month.count }
@@ -142,6 +197,13 @@ pub fn latest_page(households: [Household], take rounds: List<Round>) -> Page {
     }
   }
 
+  claim if succeeds {
+    every history in result.histories {
+      history.figures.size == result.month.count - history.household.opened.count
+        and every at, found in history.figures { found.is_right(at, history.household, old rounds) }
+    }
+  }
+
   // A house is empty just if this month's round says so, and then nothing is estimated for it.
   claim if succeeds {
     every row in result.statements {
@@ -153,89 +215,28 @@ pub fn latest_page(households: [Household], take rounds: List<Round>) -> Page {
   spec given = rounds
   sorted = sequence.in_order(households, rounds)
   spec first = sorted[0].month.count
-  var accounts = households.map(household => Account(household.meter, household.maximum))
   latest = sorted.size - 1
+  month = sorted[latest].month
+  billed = households.filter(household => household.is_open_in(month))
+  var folios = billed.map(household => Folio {
+    household,
+    account: Account(household.meter, household.maximum),
+  })
+
+  // Going a household at a time would be simpler, but makes a large book a quarter slower.
   for done, typed in sorted[..latest] {
-    invariant every at, household in households {
-      ledger.of(accounts[at]) == ledger.at_end_of(first + done - 1, household, given)
+    invariant every at, folio in folios {
+      folio.household == billed[at] and folio.is_right(first + done - 1, given)
     }
 
-    _ = close_round(households, edit accounts, typed)
+    _ = close_round(edit folios, typed)
   }
 
-  close_round(households, edit accounts, sorted[latest])
-}
-
-// What one month gives the bills. `units` is all that the dials show since the last real reading if
-// the month `is_read`, and otherwise its estimate. An empty house may be read like any other, but
-// nothing is estimated for it.
-pub data Figure { units: Size, is_read: Bool, is_vacant: Bool }
-  where is_read or not is_vacant or units == 0
-
-// `figures` has one for each month since the household opened, oldest first.
-pub data History { household: Household, figures: List<Figure> }
-
-// All that bills are worked out from, up to the latest round's `month`.
-pub data Archive { month: Month, histories: List<History> }
-
-// Whether this is the figure that the rounds call for, `at` months after the household's first.
-spec fn Figure.is_right(self, at: Int, household: Household, rounds: [Round]) -> Bool {
-  before = ledger.at_end_of(household.opened.count + at, household, rounds)
-  after = ledger.at_end_of(household.opened.count + at + 1, household, rounds)
-  @is_vacant == ledger.is_vacant_in(household.opened.count + at + 1, household, rounds)
-    and if @is_read {
-      after.unread == 0 and @units == after.metered - before.metered
-    } else {
-      after.unread > 0 and @units == after.total() - before.total()
-    }
-}
-
-fn figure(use: Use) -> Figure {
-  match use.basis {
-    :real(moved) => Figure { units: moved.units, is_read: true, is_vacant: use.is_vacant }
-    :estimated(_) => Figure { units: Size(use.units), is_read: false, is_vacant: use.is_vacant }
-  }
-}
-
-// Like latest_page, but keeps every month's figure.
-pub fn archive(households: [Household], take rounds: List<Round>) -> Archive {
-  require not rounds.is_empty()
-  claim succeeds == sequence.is_unbroken(households, old rounds)
-  claim if succeeds {
-    result.histories.map(history => history.household)
-      == households.filter(household => household.opened.count < result.month.count)
-  }
-
-  claim if succeeds {
-    (any typed in old rounds { typed.month == result.month })
-      and every typed in old rounds { typed.month.count <= result.month.count }
-  }
-
-  claim if succeeds {
-    every history in result.histories {
-      history.figures.size == result.month.count - history.household.opened.count
-        and every at, found in history.figures { found.is_right(at, history.household, old rounds) }
-    }
-  }
-
-  spec given = rounds
-  sorted = sequence.in_order(households, rounds)
-  month = sorted[sorted.size - 1].month
+  statements = close_round(edit folios, sorted[latest])
   var histories = List<History>()
-  for household in households {
-    if not household.is_open_in(month) { continue }
-    var account = Account(household.meter, household.maximum), figures = List<Figure>()
-    for done, typed in sorted.last_items(month.count - household.opened.count) {
-      invariant ledger.of(account)
-        == ledger.at_end_of(household.opened.count + done, household, given)
-      invariant figures.size == done
-      invariant every at, found in figures { found.is_right(at, household, given) }
-
-      figures.push(figure(statement(household, edit account, typed).use))
-    }
-
-    histories.push(History { household, figures })
+  for folio in take folios {
+    histories.push(History { household: folio.household, figures: folio.figures })
   }
 
-  Archive { month, histories }
+  Book { month, statements, histories }
 }

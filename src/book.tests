@@ -10,8 +10,8 @@ pub fn village() -> List<Household> {
 
 // Each household's use and total in the latest round.
 fn figures(rounds: [Str]) -> Text {
-  page = latest_page(village(), rounds.map(text => round.parse(text)))
-  page.statements.map(row => "{row.household.name} {row.use.units}/{row.total}").join(", ")
+  replayed = replay(village(), rounds.map(text => round.parse(text)))
+  replayed.statements.map(row => "{row.household.name} {row.use.units}/{row.total}").join(", ")
 }
 
 // Sita's use and total after these months' lines.
@@ -21,19 +21,19 @@ fn sita_after(months: [Str]) -> Text {
     rounds.push(round.parse("month 2084-{at + 1}\nward 2\n{lines}"))
   }
 
-  row = latest_page(village(), rounds).statements[0]
+  row = replay(village(), rounds).statements[0]
   "{row.use.units}/{row.total}"
 }
 
-// The page after these months' lines, for one four-digit meter that opened at 9950.
-pub fn page_after(months: [Str], maximum: Int = 100) -> Page {
+// The book after these months' lines, for one four-digit meter that opened at 9950.
+pub fn book_after(months: [Str], maximum: Int = 100) -> Book {
   households = households_of("1,1,Ram,4,{maximum},2082-12,9950")
   var rounds = List<Round>()
   for at, lines in months {
     rounds.push(round.parse("month 2083-{at + 1}\nward 1\n{lines}"))
   }
 
-  latest_page(households, rounds)
+  replay(households, rounds)
 }
 
 pub fn read(units: Size) -> Figure { Figure { units, is_read: true, is_vacant: false } }
@@ -102,7 +102,7 @@ test "any believed replacement settles a report that's garbled, or whose lines d
     "1 replaced 9960 0 20 digits 0",
     "1 replaced 9960 0 500\n1 replaced 9960 0 501",
   )
-  expect page_after([unclear, "1 replaced 9970 1 31"]).statements[0].total == 50
+  expect book_after([unclear, "1 replaced 9970 1 31"]).statements[0].total == 50
 }
 
 type Units = Int where 0 <= it <= 150
@@ -128,7 +128,7 @@ test "however often a meter is replaced, a real reading totals what was really u
     }
 
     typed.push(if month.is_confirmed { "{line} confirmed" } else { line })
-    row = page_after(typed.map(text => text[..])).statements[0]
+    row = book_after(typed.map(text => text[..])).statements[0]
     if row.use.basis is :real(_) { expect row.total == used }
   }
 }
@@ -182,13 +182,13 @@ test "a reading in an empty month loses no units, and later ones start from it" 
   expect sita_after(["1 9990", "1 locked", "1 empty\n1 9995"]) == "-35/45"
 }
 
-test "the archive has each open household's estimates and readings, from its first month on" {
+test "the book has each open household's estimates and readings, from its first month on" {
   rounds = ["month 2084-02\nward 1\n1 140", "month 2083-11", chait, baisakh]
-  kept = archive(village(), rounds.map(text => round.parse(text)))
+  kept = replay(village(), rounds.map(text => round.parse(text)))
   expect "{kept.month}" == "2084-02"
   expect kept.histories.map(history => history.household) == village()
   expect kept.histories[0].figures == [read(40), read(35), estimated(35)]
   expect kept.histories[1].figures == [read(30), estimated(30), read(10)]
   expect kept.histories[2].figures == [read(7), estimated(7)]
-  expect archive(village(), [round.parse(chait)]).histories.size == 2
+  expect replay(village(), [round.parse(chait)]).histories.size == 2
 }

@@ -5,7 +5,7 @@ import cli
 import io
 import system
 import ./bills
-import ./book
+import ./book { Book }
 import ./omissions
 import ./payments { Receipts }
 import ./register { Household }
@@ -90,7 +90,7 @@ fn warn_of_lost_headings(households: [Household], file: cli.File, latest: Round)
   not wards.is_empty()
 }
 
-fn render_bills(options: Options, households: [Household], archive: book.Archive) -> Text {
+fn render_bills(options: Options, households: [Household], replayed: Book) -> Text {
   tariff_file = options.tariff else fail Refusal { message: "bills need --tariff FILE" }
   schedule = tariff.parse(read_file(tariff_file)) catch Invalid(problem) {
     fail refusal(tariff_file, problem)
@@ -103,21 +103,18 @@ fn render_bills(options: Options, households: [Household], archive: book.Archive
     none => Receipts {}
   }
 
-  issued = bills.draw_up(archive, schedule, receipts)
+  issued = bills.draw_up(replayed, schedule, receipts)
   if options.print is :bills_csv { return report.bills_csv(issued) }
-  report.bills_table(archive.month, issued)
+  report.bills_table(replayed.month, issued)
 }
 
-fn render(options: Options, households: [Household], take rounds: List<Round>) -> Text {
+fn render(options: Options, households: [Household], replayed: Book) -> Text {
   match options.print {
-    :both => {
-      page = book.latest_page(households, rounds)
-      "{report.use_table(page)}\n{revisits.list(page)}"
-    }
-    :use => report.use_table(book.latest_page(households, rounds))
-    :visits => revisits.list(book.latest_page(households, rounds))
-    :csv => report.use_csv(book.latest_page(households, rounds))
-    :bills | :bills_csv => render_bills(options, households, book.archive(households, rounds))
+    :both => "{report.use_table(replayed)}\n{revisits.list(replayed)}"
+    :use => report.use_table(replayed)
+    :visits => revisits.list(replayed)
+    :csv => report.use_csv(replayed)
+    :bills | :bills_csv => render_bills(options, households, replayed)
   }
 }
 
@@ -134,7 +131,7 @@ fn run(options: Options) -> u8 {
   latest = rounds.find_max_by(typed => typed.month.count) else panic("there's at least one round")
   has_strays = warn_of_strays(households, options.rounds, rounds, latest)
   has_lost_headings = warn_of_lost_headings(households, options.rounds[latest], rounds[latest])
-  output = render(options, households, rounds)
+  output = render(options, households, book.replay(households, rounds))
   io.write_stdout(output) catch e {
     return io.report(3, "meterbook: the output is incomplete: {e}")
   }

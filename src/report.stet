@@ -2,7 +2,7 @@
 import csv
 import unicode
 import ./bills { Bill }
-import ./book { Page, Statement }
+import ./book { Book, Statement }
 import ./month { Month }
 
 // The reading as the dial shows it, or nothing if there's no real one.
@@ -24,11 +24,11 @@ fn basis(row: Statement) -> Text {
 }
 
 // The name comes last, because terminals disagree about the width of Devanagari.
-fn use_rows(page: Page) -> List<List<Text>> {
+fn use_rows(book: Book) -> List<List<Text>> {
   var rows: List<List<Text>> = [
     ["ward", "house", "reading", "use", "total", "max", "basis", "name"],
   ]
-  for row in page.statements {
+  for row in book.statements {
     address = row.household.address
     rows.push([
       "{address.ward}",
@@ -45,9 +45,9 @@ fn use_rows(page: Page) -> List<List<Text>> {
   rows
 }
 
-pub fn use_table(page: Page) -> Text {
-  columns = unicode.format_table(use_rows(page), [:right, :right, :right, :right, :right, :right])
-  "Use in {page.month}\n\n{columns}"
+pub fn use_table(book: Book) -> Text {
+  columns = unicode.format_table(use_rows(book), [:right, :right, :right, :right, :right, :right])
+  "Use in {book.month}\n\n{columns}"
 }
 
 // For a spreadsheet. The byte-order mark makes Excel read the names as UTF-8.
@@ -57,7 +57,7 @@ fn as_csv(rows: [List<Text>]) -> Text {
   "\u{feff}{writer.take_text()}"
 }
 
-pub fn use_csv(page: Page) -> Text { as_csv(use_rows(page)) }
+pub fn use_csv(book: Book) -> Text { as_csv(use_rows(book)) }
 
 fn bill_basis(bill: Bill) -> Text {
   match bill.basis {

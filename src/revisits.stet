@@ -1,7 +1,7 @@
 // The reader's list of meters to visit again.
 import printf
 import ./account { Reason }
-import ./book { Page, Statement }
+import ./book { Book, Statement }
 import ./dial { Doubt, Replacement, Typed }
 import ./slips
 
@@ -111,9 +111,9 @@ fn details(row: Statement, reason: Reason) -> List<Text> {
 // A house to visit again.
 data Stop { row: Statement, reason: Reason, has_heading: Bool }
 
-fn stops(page: Page) -> List<Stop> {
-  // Every household without a real reading is listed once, in the page's order, and no other is.
-  claim result.map(stop => stop.row) == page.statements.filter(row => row.use.basis is not :real(_))
+fn stops(book: Book) -> List<Stop> {
+  // Every household without a real reading is listed once, in the book's order, and no other is.
+  claim result.map(stop => stop.row) == book.statements.filter(row => row.use.basis is not :real(_))
   claim every stop in result { stop.row.use.basis == :estimated(stop.reason) }
 
   // A ward's heading is repeated if the path leaves the ward and comes back.
@@ -123,7 +123,7 @@ fn stops(page: Page) -> List<Stop> {
   }
 
   var found = List<Stop>()
-  for row in page.statements {
+  for row in book.statements {
     :estimated(reason) = row.use.basis else continue
     has_heading = found.last()?.row.household.address.ward != row.household.address.ward
     found.push(Stop { row, reason, has_heading })
@@ -140,9 +140,9 @@ fn Stop.paragraph(self) -> Text {
   text
 }
 
-pub fn list(page: Page) -> Text {
-  listed = stops(page)
-  if listed.is_empty() { return "No meter needs another visit for {page.month}.\n" }
+pub fn list(book: Book) -> Text {
+  listed = stops(book)
+  if listed.is_empty() { return "No meter needs another visit for {book.month}.\n" }
   body = listed.map(stop => stop.paragraph()).join("")
-  "Visit again for {page.month}, in walking order\n{body}"
+  "Visit again for {book.month}, in walking order\n{body}"
 }

@@ -1,9 +1,9 @@
-import ./book { page_after }
+import ./book { book_after }
 import ./fixtures { households_of }
 import ./report
 import ./round
 
-fn list_after(months: [Str], maximum: Int = 100) -> Text { list(page_after(months, maximum)) }
+fn list_after(months: [Str], maximum: Int = 100) -> Text { list(book_after(months, maximum)) }
 
 expect list_after(["1 0020"]) == "No meter needs another visit for 2083-01.\n"
 
@@ -41,7 +41,7 @@ test "the expected range grows each month, and is left out when it would mislead
 test "the list follows the register when the path comes back to a ward" {
   rows = ["2,9", "1,5", "1,3", "2,1"].map(address => "{address},Ram,4,100,2082-12,0\n").join("")
   typed = round.parse("month 2083-1\nward 2\n1 locked\n9 locked\nward 1\n3 locked\n5 locked")
-  listed = list(book.latest_page(households_of(rows), [typed]))
+  listed = list(book.replay(households_of(rows), [typed]))
   expect listed.lines().filter(line => line.contains("Ward") or line.contains("House")).join("|")
     == "Ward 2|  House 9, Ram|Ward 1|  House 5, Ram|  House 3, Ram|Ward 2|  House 1, Ram"
 }
@@ -86,7 +86,7 @@ test "advice to confirm a number says how many units that would bill" (
   line: Text = if new_now is some(now) { "1 replaced {shows} 0 {now}" } else { "1 {shows}" }
   listed = list_after([line], maximum)
   if listed.contains("add \"confirmed\"") {
-    billed = page_after(["{line} confirmed"], maximum).statements[0].use.units
+    billed = book_after(["{line} confirmed"], maximum).statements[0].use.units
     expect listed.contains(" {billed} units")
   }
 }
@@ -140,8 +140,8 @@ fn printed_after(months: [LaterLines], is_plain: Bool) -> Text {
     typed.push(lines.map(line => line.typed(is_plain)).join("\n"))
   }
 
-  page = page_after(typed.map(text => text[..]))
-  printed = report.use_table(page) + list(page)
+  replayed = book_after(typed.map(text => text[..]))
+  printed = report.use_table(replayed) + list(replayed)
   printed.lines().filter(line => not line.starts_with("    Line ")).join("\n")
 }
 
@@ -166,7 +166,7 @@ test "a doubted replacement outlasts any other lines, until it's typed again" (
   }
 
   settled = earlier + ["1 replaced 9960 0 50", "1 replaced 70 0 5"]
-  expect page_after(settled).statements[0].total == 85
+  expect book_after(settled).statements[0].total == 85
 }
 
 test "a repeat is still a plain reading while a later replacement is doubted" {
