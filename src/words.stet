@@ -148,7 +148,8 @@ const meter_names: List<Text> = ["meter", "metre", "miter", "mitar", "dial", "�
 // Whether a word has a name for the meter in it, as मिटरमा does, or completes "new one". `before`
 // is the line up to that word.
 fn names_meter(word: Str, before: [Char]) -> Bool {
-  if meter_names.any(name => word.contains(name)) { return true }
+  // Every word of every remark comes here, and a name's first byte is much quicker to look for.
+  if meter_names.any(name => word.bytes.has(name[0]) and word.contains(name)) { return true }
   word.starts_with("one") and before.last() == ' ' and key_of(before.last_items(4)).ends_with("new")
 }
 
@@ -179,10 +180,12 @@ pub data Phrase {
 
 fn split(chars: [Char]) -> Phrase {
   var phrase = Phrase {}, has_number = false, has_mark = false, end: Size = 0
-  for at in 0..chars.size {
-    kind = kind_at(chars, at)
-    if at + 1 < chars.size and kind_at(chars, at + 1) == kind { continue }
-    start = replace(edit end, at + 1)
+  while end < chars.size {
+    // A token is a run of characters of one kind.
+    start = end
+    kind = kind_at(chars, start)
+    end += 1
+    while end < chars.size and kind_at(chars, end) == kind { end += 1 }
     if kind is :separator { continue }
     found = token(chars[start..end])
     if found is :number(_) { has_number = true }
