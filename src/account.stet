@@ -48,7 +48,7 @@ pub type Account {
   pub readonly metered: Int = 0,            // all that the dials have shown
   pub readonly total: Int = 0,              // the sum of every month's use
 
-  // However long ago that was, typing it again is a repeat.
+  // Typing this one again is a repeat, however long ago it was believed.
   pub readonly latest_believed_replacement: Replacement? = none,
 
   // While there is one, `meter` may no longer be the one on the wall.

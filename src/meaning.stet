@@ -112,7 +112,7 @@ fn mentions_ward(phrase: Phrase) -> Bool { phrase.tokens.any(token => words.may_
 // Whether what follows the house's number tells of a new meter, however that's worded.
 fn tells_of_replacement(rest: [Token], mentions_meter: Bool) -> Bool {
   if rest.has(:keyword(:replaced)) { return true }
-  if new_maximum(rest) is not none { return false }
+  if new_maximum(rest) is not none { return false }  // In "new max 150", it's not the meter.
   says_new = rest.has(:keyword(:new))
   numbers = rest.count(token => token is :number(_))
 

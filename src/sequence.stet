@@ -77,8 +77,9 @@ pub fn in_order(households: [Household], take rounds: List<Round>) -> List<Round
   rounds.sort_by(typed => typed.month.count)
   check_sequence(households, rounds.map(typed => typed.month))
 
-  // The sorted rounds are one a month, so the ledger's search by month finds the same ones.
   spec first = rounds[0].month.count
+
+  // The sorted rounds are one a month, so the ledger's search by month finds the same ones.
   prove every at, typed in rounds { identical(ledger.round_for(first + at, given), some(typed)) }
   prove every at in 1..rounds.size {
     any next in given { next.month.count == first + at }
